@@ -1,0 +1,15 @@
+# Notes
+
+## Open questions
+- **How long does a hydrostatic test last?** SPEC.md doesn't say. It's five years unless the caller gives the shop another number, as a shop in a country with yearly tests has to. One interval covers the whole register.
+- **Is a fill over the working pressure unsafe?** SPEC.md names only the date and the oxygen. It's refused here, with no allowance for a hot fill or a "+" rating.
+- **Bar or psi?** Pressures are whole numbers with no unit, so the register and the fills have to use the same one.
+- **Paths, or handles?** SPEC.md has the caller pass paths, and Stet lets only a trusted package open a path. So importers have to mark this one `trusted`. Taking file handles would avoid that.
+
+## Rules that must always hold
+1. No cylinder is filled on or after the day that its test expires.
+2. No fill is accepted whose analyzed oxygen is more than one percentage point from the plan.
+3. No cylinder is filled past its working pressure, or without being in the register.
+4. A refused fill changes neither the register nor the log.
+5. A fill that was accepted is in the log, once, and no later fill alters or moves it.
+6. A cylinder that would be refused for its test is on the list of those due for testing.

@@ -1,0 +1,3 @@
+// Logs a dive shop's fills, and refuses the unsafe ones.
+
+pub module
