@@ -1,0 +1,83 @@
+pub fn day(text: Str) -> Date { Date.read(text) else panic("that's a date") }
+
+// A safe fill for a cylinder AL-1001 that was tested on 2024-03-15 and takes 207 bar.
+pub fn good_fill() -> Fill {
+  Fill {
+    date: day("2027-01-07"),
+    serial: "AL-1001",
+    planned_oxygen: 32.0,
+    analyzed_oxygen: 32.4,
+    pressure: 200,
+    filled_by: "Ann",
+  }
+}
+
+fn judge(fill: Fill, tested: Str = "2024-03-15", test_years: TestYears = 5) -> Refusal? {
+  cylinder = Cylinder { serial: "AL-1001", working_pressure: 207, last_test: day(tested) }
+  refusal(fill, [cylinder], test_years)
+}
+
+fn fill_on(date: Str) -> Fill { Fill { ..good_fill(), date: day(date) } }
+
+fn blend(planned_oxygen: Oxygen, analyzed_oxygen: Oxygen) -> Fill {
+  Fill { ..good_fill(), planned_oxygen, analyzed_oxygen }
+}
+
+test "a cylinder may be filled from the day of its test until the day before it expires" {
+  expect judge(fill_on("2024-03-14")) == :tested_after_fill(day("2024-03-15"))
+  expect judge(fill_on(each("2024-03-15", "2029-03-14"))) is none
+  expect judge(fill_on(each("2029-03-15", "9999-12-31"))) == :test_expired(day("2029-03-15"))
+}
+
+test "a test on a leap day expires on February 28, unless that year has a leap day too" {
+  expect judge(fill_on("2029-02-27"), "2024-02-29") is none
+  expect judge(fill_on("2029-02-28"), "2024-02-29") == :test_expired(day("2029-02-28"))
+  expect judge(fill_on("2028-02-28"), "2024-02-29", test_years: 4) is none
+}
+
+test "a test may outlast the calendar" { expect judge(fill_on("9999-12-31"), "9998-01-01") is none }
+
+test "the oxygen may miss the plan by one point either way, and no more" {
+  expect judge(blend(32.0, 31.0)) is none
+  expect judge(blend(32.0, 33.0)) is none
+  expect judge(blend(100.0, 99.0)) is none
+  expect judge(blend(32.0, 30.9)) == :oxygen_off_plan(32.0, 30.9)
+  expect judge(blend(32.0, 33.1)) == :oxygen_off_plan(32.0, 33.1)
+  expect judge(blend(0.0, 100.0)) == :oxygen_off_plan(0.0, 100.0)
+}
+
+test "a cylinder may be filled to its working pressure, and no further" {
+  expect judge(Fill { ..good_fill(), pressure: 207 }) is none
+  expect judge(Fill { ..good_fill(), pressure: 208 }) == :over_pressure(207)
+}
+
+test "a fill needs a known cylinder and a filler" {
+  expect judge(Fill { ..good_fill(), serial: each("AL-1002", "al-1001", "") }) == :unknown_cylinder
+  expect refusal(good_fill(), [], 5) == :unknown_cylinder
+  expect judge(Fill { ..good_fill(), filled_by: each("", " \t") }) == :no_filler
+}
+
+test "the test is the first reason that's given" {
+  fill = Fill { ..blend(32.0, 36.0), pressure: 300, filled_by: "" }
+  expect judge(fill, "2020-01-01") == :test_expired(day("2025-01-01"))
+}
+
+test "a refusal says why in words" {
+  reasons: List<Refusal> = [
+    :unknown_cylinder,
+    :test_expired(day("2025-01-01")),
+    :tested_after_fill(day("2062-01-01")),
+    :oxygen_off_plan(32.0, 33.1),
+    :over_pressure(207),
+    :no_filler,
+  ]
+
+  expect reasons.map(reason => "{reason}") == [
+    "the cylinder isn't in the register",
+    "the cylinder's test expired on 2025-01-01",
+    "the cylinder's last test, 2062-01-01, is after the fill",
+    "33.1% oxygen is more than one point from the planned 32.0%",
+    "the pressure is over the cylinder's working pressure of 207",
+    "the fill doesn't say who filled it",
+  ]
+}
