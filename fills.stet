@@ -2,8 +2,10 @@
 
 pub module
 
+import ./register
 import ./rules
 
+pub type BadRegister = register.BadRegister
 pub type Cylinder = rules.Cylinder
 pub type Fill = rules.Fill
 pub type Oxygen = rules.Oxygen

@@ -1,5 +1,6 @@
 // What a fill and a cylinder are, and when a fill is safe. Nothing here reads a file or a clock.
 
+import csv
 import time { Date }
 
 // A share of oxygen in percent, which is kept as a whole number of tenths.
@@ -15,6 +16,7 @@ pub type Serial = Text where not it.is_blank(), "can't be blank"
 pub type TestYears = Int where 1 <= it <= 9999
 
 pub data Cylinder { serial: Serial, working_pressure: Pressure, last_test: Date }
+pub Cylinder is csv.Csv { is_saved = true }
 
 pub data Fill {
   date: Date,

@@ -1,0 +1,56 @@
+// Reads the cylinder register, a CSV file that the shop keeps by hand.
+
+import csv
+import ./rules { Cylinder, has_unique_serials }
+
+pub data BadRegister { line_number: Int, problem: Text }
+
+pub BadRegister is Shown {
+  fn text(self) -> Text { "line {@line_number} of the cylinder register: {@problem}" }
+}
+
+// Returns the cylinders in the register's order. One bad row fails it all, since a row that was
+// skipped would be missing from the cylinders that are due for testing.
+pub fn parse(text: Str) -> List<Cylinder> fails BadRegister {
+  claim if succeeds { has_unique_serials(result) }
+
+  read_rows(text) catch e {
+    fail match e {
+      BadRegister(bad) => bad
+      csv.ParseError(bad) => BadRegister { line_number: bad.line, problem: "{bad.kind.message()}" }
+      csv.RecordError(bad) => BadRegister {
+        line_number: bad.line,
+        problem: "{bad.column}: {bad.message}",
+      }
+    }
+  }
+}
+
+fn read_rows(text: Str) -> List<Cylinder> {
+  claim if succeeds { has_unique_serials(result) }
+
+  var reader = csv.named_reader(text, ',')
+  reader.rename_columns(name => name.trim().lower_ascii())
+  if csv.column_names<Cylinder>().first_where(name => not reader.names.has(name)) is some(name) {
+    fail BadRegister { line_number: 1, problem: "the column {name} is missing" }
+  }
+
+  var cylinders = List<Cylinder>(), serials = Set<Text>()
+  while reader.next() {
+    invariant has_unique_serials(cylinders)
+    invariant every cylinder in cylinders { serials.has(cylinder.serial) }
+
+    if reader.row.all(cell => cell.is_blank()) { continue }
+    cylinder = reader.decode<Cylinder>(csv.RecordOptions { trim_cells: true })
+
+    // Two rows could disagree about the test date, and either might be the wrong one.
+    if serials.has(cylinder.serial) {
+      fail BadRegister { line_number: reader.line, problem: "{cylinder.serial} is listed twice" }
+    }
+
+    serials.add(cylinder.serial)
+    cylinders.push(cylinder)
+  }
+
+  cylinders
+}

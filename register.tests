@@ -1,0 +1,52 @@
+import ./rules { day }
+
+const header = "serial,working_pressure,last_test\n"
+
+fn problem_with(text: Str) -> Text {
+  _ = parse(text) catch e { return "{e.line_number}: {e.problem}" }
+  "none"
+}
+
+test "a register gives each cylinder, in order" {
+  expect parse("{header}ST-2,232,2021-06-01\n007,207,2024-03-15") == [
+    Cylinder { serial: "ST-2", working_pressure: 232, last_test: day("2021-06-01") },
+    Cylinder { serial: "007", working_pressure: 207, last_test: day("2024-03-15") },
+  ]
+
+  expect parse(header).is_empty()
+}
+
+test "a register may come from a spreadsheet, with columns of its own" {
+  text = "\u{feff}Owner, Last_Test,Serial,Working_Pressure\r\n"
+    + "\"Ng, Bo\", 2024-03-15 , AL-1 ,207\r\n,,,\r\n\r\n"
+  expect parse(text)
+    == [Cylinder { serial: "AL-1", working_pressure: 207, last_test: day("2024-03-15") }]
+}
+
+test "a serial may be listed only once" {
+  expect parse(
+    "{header}A,207,2019-01-01\nB,207,2024-01-01\n A,207,2024-01-01\n"
+  ) fails BadRegister { line_number: 4, problem: "A is listed twice" }
+}
+
+test "a file without the columns isn't an empty register" {
+  expect problem_with("") == "1: the column serial is missing"
+  expect problem_with("serial,last_test\n") == "1: the column working_pressure is missing"
+}
+
+test "a bad row is reported with its line" {
+  expect problem_with("{header}A,207,2023-02-29")
+    == "2: last_test: must be a date, such as 2026-01-02"
+  expect problem_with("{header}A,207,") == "2: last_test: must be a date, such as 2026-01-02"
+  expect problem_with("{header}A,0,2024-01-01") == "2: working_pressure: must be at least 1"
+  expect problem_with("{header} ,207,2024-01-01") == "2: serial: can't be blank"
+  expect problem_with("{header}\nA,207")
+    == "3: a row has a different number of cells than the header"
+}
+
+test "any rows are either read or refused" (rows: Text) {
+  _ = parse(header + rows) catch e {
+    expect e.line_number >= 2
+    return
+  }
+}
