@@ -2,11 +2,13 @@
 
 pub module
 
+import ./entries
 import ./register
 import ./rules
 
 pub type BadRegister = register.BadRegister
 pub type Cylinder = rules.Cylinder
+pub type DamagedLog = entries.DamagedLog
 pub type Fill = rules.Fill
 pub type Oxygen = rules.Oxygen
 pub type Percent = rules.Percent

@@ -1,6 +1,7 @@
 // What a fill and a cylinder are, and when a fill is safe. Nothing here reads a file or a clock.
 
 import csv
+import json { Json }
 import time { Date }
 
 // A share of oxygen in percent, which is kept as a whole number of tenths.
@@ -26,6 +27,8 @@ pub data Fill {
   pressure: Pressure,
   filled_by: Text,
 }
+
+pub Fill is Json { is_saved = true }
 
 pub type Refusal =
   | unknown_cylinder

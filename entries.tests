@@ -1,0 +1,69 @@
+import ./rules { good_fill }
+
+fn fill_by(name: Str) -> Fill { Fill { ..good_fill(), filled_by: name } }
+
+fn added(log: [u8], fill: Fill) -> List<u8> { concat([log, lead_in(log), line_for(fill)]) }
+
+fn fillers(log: [u8]) -> List<Text> { fills_of("AL-1001", log).map(fill => fill.filled_by) }
+
+test "an entry is one line of JSON" {
+  expect line_for(good_fill())
+    == `{"date":"2027-01-07","serial":"AL-1001","planned_oxygen":32.0,"analyzed_oxygen":32.4,`
+      + `"pressure":200,"filled_by":"Ann"}`
+      + "\n"
+}
+
+test "any fills read back in order, each under its own serial" (fills: List<Fill>) {
+  var log = List<u8>()
+  for fill in fills { log = added(log, fill) }
+  for fill in fills {
+    expect fills_of(fill.serial, log) == fills.filter(each => each.serial == fill.serial)
+  }
+
+  expect log.count(byte => byte == '\n') == fills.size
+}
+
+test "a name can't pass for another entry or a mark" {
+  name = each("Bo\n{line_for(good_fill())}", unfinished_mark, "\u{0}", "Zoë \"Z\" \\")
+  expect fillers(added(added([], fill_by(name)), fill_by("Cy"))) == [name, "Cy"]
+}
+
+test "an entry that's cut off anywhere is skipped, and spoils no other" {
+  line = line_for(fill_by(`Zoë} \`)).into_bytes()
+  log = concat([line_for(good_fill()), line[..each(0..line.size - 1)]])
+  expect fillers(log) == ["Ann"]
+  expect fillers(added(log, fill_by("Cy"))) == ["Ann", "Cy"]
+}
+
+test "the mark may be cut off too" {
+  torn = each(`{"date":"20`, "\u{0}\u{0}\"}\n")
+  mark = lead_in(torn).into_bytes()
+  log = concat([line_for(good_fill()), torn, mark[..each(0..=mark.size)]])
+  expect fillers(log) == ["Ann"]
+  expect fillers(added(log, fill_by("Cy"))) == ["Ann", "Cy"]
+}
+
+test "a log that an editor has saved keeps its entries" {
+  log = each("", "\u{feff}") + json.encode(good_fill()) + each("", "\r\n", "\n\n", "\n ")
+  expect fillers(log) == ["Ann"]
+  expect fillers(added(log, fill_by("Cy"))) == ["Ann", "Cy"]
+}
+
+test "a damaged line is reported, and not skipped" {
+  line = line_for(good_fill())
+  damaged = each(line.replace("32.4", "324"), line.replace("Ann", "\u{0}"), "\{\n", "hello\n")
+  expect fillers(line + damaged + line) fails DamagedLog.at_line(2)
+  expect fillers(line + line.replace("32.4", "324")) fails DamagedLog.at_line(2)
+}
+
+test "nothing is added to a file of another kind" {
+  expect lead_in(
+    "serial,working_pressure,last_test\nA,207,2024-01-01" + each("", "\n", "\r\n\r\n")
+  ) fails DamagedLog.at_end
+}
+
+test "adding to any log that can be read adds just that fill" (junk: List<u8>, is_cut: Bool) {
+  log = concat([line_for(good_fill()), if is_cut { `{` } else { "" }, junk])
+  before = fillers(log) catch _ { return }
+  expect fillers(added(log, fill_by("Cy"))) == before + ["Cy"]
+}
