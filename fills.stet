@@ -2,11 +2,14 @@
 
 pub module
 
+import io
+import system
+import ./disk
 import ./entries
-import ./register
+import ./register as register_file
 import ./rules
 
-pub type BadRegister = register.BadRegister
+pub type BadRegister = register_file.BadRegister
 pub type Cylinder = rules.Cylinder
 pub type DamagedLog = entries.DamagedLog
 pub type Fill = rules.Fill
@@ -16,6 +19,76 @@ pub type Pressure = rules.Pressure
 pub type Refusal = rules.Refusal
 pub type Serial = rules.Serial
 pub type TestYears = rules.TestYears
+
+// A shop's two files. It holds only their paths, so each call sees the files as they are then.
+pub data Shop { register: Path, log: Path, test_years: TestYears = 5 }
+
+// All that the package does to files. No operation writes the register, or rewrites the log.
+pub port Files {
+  read_register(register: Path) reads register within forever -> ok(Text) | failed(io.Error)
+
+  // Creates the log if it's missing. The entry is on the disk once this answers `done`.
+  append(log: Path, fill: Fill) writes log, keeps within forever
+    -> done | damaged(DamagedLog) | failed(io.Error)
+}
+
+default Files = disk.DiskFiles {}
+
+// Adds the fill to the log if it's safe, and otherwise fails with a Refusal.
+//
+// After an io.Error the fill may still be in the log, so look there before you record it again.
+pub fn Shop.record(self, fill: Fill) fails Refusal | BadRegister | DamagedLog | io.Error
+    uses Files.read_register, Files.append {
+  // Only this fill is logged, and only if a cylinder in the register allows it.
+  claim before Files.append(log, logged) {
+    log == @log
+      and logged == fill
+      and any Shop.cylinders returned cylinders {
+        any cylinder in cylinders { rules.allows(cylinder, logged, @test_years) }
+      }
+  }
+
+  claim Files.append.calls.size <= 1
+  claim if succeeds { Files.append returned :done }
+
+  // A refusal writes nothing, and is never given for a fill that the register allows.
+  claim if fails Refusal(_) or fails BadRegister(_) { Files.append never called }
+  claim if fails Refusal(_) {
+    any Shop.cylinders returned cylinders {
+      every cylinder in cylinders { not rules.allows(cylinder, fill, @test_years) }
+    }
+  }
+
+  if rules.refusal(fill, @cylinders(), @test_years) is some(reason) { fail reason }
+
+  match Files.append(@log, fill) {
+    :done => {}
+    :damaged(damage) => fail damage
+    :failed(error) => fail error
+    :timed_out => fail file_error(@log, :busy)
+    :canceled => fail file_error(@log, :canceled)
+    :malformed => fail file_error(@log, :other)
+  }
+}
+
+// Returns every cylinder in the register, in its order.
+pub fn Shop.cylinders(self) -> List<Cylinder> fails BadRegister | io.Error
+    uses Files.read_register {
+  claim before Files.read_register(path) { path == @register }
+  claim if succeeds { rules.has_unique_serials(result) }
+
+  match Files.read_register(@register) {
+    :ok(text) => register_file.parse(text)
+    :failed(error) => fail error
+    :timed_out => fail file_error(@register, :busy)
+    :canceled => fail file_error(@register, :canceled)
+    :malformed => fail file_error(@register, :other)
+  }
+}
+
+fn file_error(path: Path, reason: system.FsError) -> io.Error {
+  io.Error { path: path.display(), reason }
+}
 
 // Reads a percentage as it's typed, such as "32" or "32.4". It never rounds.
 pub fn parse_oxygen(text: Str) -> Oxygen? { Oxygen.of(try Percent.read(text)) }

@@ -1,0 +1,69 @@
+// The register and the log as real files.
+
+import io
+import ./entries { DamagedLog }
+import ./fills { Files }
+import ./rules { Fill }
+
+pub data DiskFiles {}
+
+pub DiskFiles is Files {
+  fn read_register(self, register: Path) -> Files.read_register {
+    claim never uses files except [files.read]
+
+    :ok(io.read_text(register) catch e { return :failed(e) })
+  }
+
+  fn append(self, log: Path, fill: Fill) -> Files.append {
+    claim before io.open_appender(opened, _, _, _) { opened == log }
+    claim if result is :done { add_entry(fill: fill) returned _ }
+    claim never uses files except [io.open_appender, add_entry]
+
+    {
+      var turn = io.open_appender(log)
+      add_entry(edit turn, fill)
+    } catch e {
+      return match e {
+        DamagedLog(damage) => :damaged(damage)
+        io.Error(error) => :failed(error)
+      }
+    }
+
+    :done
+  }
+}
+
+fn add_entry(edit turn: io.Appender, fill: Fill) fails DamagedLog | io.Error {
+  proved require turn.added.is_empty()
+
+  // Every byte that the log had stays where it was, and the entry comes after them.
+  claim never uses files except [files.read, io.Appender.add, io.Appender.sync]
+  claim every found: List<u8> {
+    if succeeds and found.size == old turn.size { turn.contents(found) == found + turn.added }
+  }
+
+  claim if succeeds {
+    turn.added.ends_with(entries.line_for(fill)) and turn.synced_size == turn.size
+  }
+
+  turn.add(entries.lead_in(read_ending(turn.file, turn.size)))
+
+  // A writer that was killed may have left bytes that aren't on the disk yet. They're synced first,
+  // so that a power cut can only tear the last line.
+  turn.sync()
+  turn.add(entries.line_for(fill))
+  turn.sync()
+}
+
+// Reads just enough to have the last line, so that a fill takes no longer as the log grows.
+fn read_ending(file: io.File, size: Size) -> List<u8> fails io.Error {
+  var count: Int = min(size, 1024)
+  loop {
+    invariant min(size, 1) <= count <= size
+    decreases size - count
+
+    ending = file.read_exact(size - count, count) else fail file.error(:changed)
+    if count == size or entries.has_last_line(ending) { return ending }
+    count = min(size, count * 2)
+  }
+}

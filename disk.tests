@@ -1,0 +1,65 @@
+import system { FakeDisk }
+import ./fills { Shop }
+import ./rules { good_fill }
+
+const register = "serial,working_pressure,last_test\nAL-1001,207,2024-03-15\n"
+
+fn disk_with_register() -> FakeDisk {
+  var disk = FakeDisk.new()
+  disk.write_file("cylinders.csv", register)
+  disk
+}
+
+with Fs, Disk, FileInfo, FileControl = disk_with_register()
+
+fn shop() -> Shop { Shop { register: "cylinders.csv", log: "fills.jsonl" } }
+
+fn fill_by(name: Str) -> Fill { Fill { ..good_fill(), filled_by: name } }
+
+fn line_by(name: Str) -> Text { entries.line_for(fill_by(name)) }
+
+test "the first fill creates the log, and each one after it adds a line" {
+  long_name = "Bo".repeat(5000)
+  for name in ["Ann", long_name, "Cy"] { shop().record(fill_by(name)) }
+  expect io.read_text("fills.jsonl") == line_by("Ann") + line_by(long_name) + line_by("Cy")
+  expect io.read_text("cylinders.csv") == register
+}
+
+test "a refused fill changes no file, and creates none" {
+  if each(false, true) { shop().record(good_fill()) }
+  files = Fs.files
+  expect shop().record(Fill { ..good_fill(), analyzed_oxygen: 33.1 }) fails :oxygen_off_plan(_, _)
+  expect Fs.files == files
+}
+
+test "a change to the register counts from the next fill" {
+  shop().record(good_fill())
+  io.save("cylinders.csv", register.replace("2024", "2020"))
+  expect shop().record(good_fill()) fails :test_expired(_)
+}
+
+test "no fill is accepted without the register" {
+  io.remove("cylinders.csv")
+  expect shop().record(good_fill()) fails io.Error { path: "cylinders.csv", reason: :missing, .. }
+  expect not io.exists("fills.jsonl")
+}
+
+test "the register is left alone if it's given as the log" {
+  mistaken = Shop { ..shop(), log: "cylinders.csv" }
+  expect mistaken.record(good_fill()) fails DamagedLog.at_end
+  expect io.read_text("cylinders.csv") == register
+}
+
+test "a line that a crash cut short is marked, and kept" {
+  io.save("fills.jsonl", line_by("Ann") + `{"date":"20`)
+  shop().record(fill_by("Bo"))
+  expect io.read_text("fills.jsonl")
+    == line_by("Ann") + `{"date":"20{unfinished}` + "\n" + line_by("Bo")
+}
+
+test "a full disk is reported, and leaves the log as it was" {
+  shop().record(fill_by("Ann"))
+  Fs.free_bytes = 10
+  expect shop().record(fill_by("Bo")) fails io.Error { reason: :full, .. }
+  expect io.read_text("fills.jsonl") == line_by("Ann")
+}
