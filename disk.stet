@@ -14,6 +14,15 @@ pub DiskFiles is Files {
     :ok(io.read_text(register) catch e { return :failed(e) })
   }
 
+  // This takes no lock. A line that's still being written reads as unfinished, and is skipped.
+  fn read_log(self, log: Path) -> Files.read_log {
+    claim never uses files except [files.read]
+
+    :ok(io.read(log) catch e {
+      return if e.reason is :missing { :ok([]) } else { :failed(e) }
+    })
+  }
+
   fn append(self, log: Path, fill: Fill) -> Files.append {
     claim before io.open_appender(opened, _, _, _) { opened == log }
     claim if result is :done { add_entry(fill: fill) returned _ }

@@ -1,6 +1,6 @@
 import system { FakeDisk }
 import ./fills { Shop }
-import ./rules { good_fill }
+import ./rules { day, good_fill }
 
 const register = "serial,working_pressure,last_test\nAL-1001,207,2024-03-15\n"
 
@@ -17,6 +17,8 @@ fn shop() -> Shop { Shop { register: "cylinders.csv", log: "fills.jsonl" } }
 fn fill_by(name: Str) -> Fill { Fill { ..good_fill(), filled_by: name } }
 
 fn line_by(name: Str) -> Text { entries.line_for(fill_by(name)) }
+
+fn fillers() -> List<Text> { shop().fills_of("AL-1001").map(fill => fill.filled_by) }
 
 test "the first fill creates the log, and each one after it adds a line" {
   long_name = "Bo".repeat(5000)
@@ -62,4 +64,25 @@ test "a full disk is reported, and leaves the log as it was" {
   Fs.free_bytes = 10
   expect shop().record(fill_by("Bo")) fails io.Error { reason: :full, .. }
   expect io.read_text("fills.jsonl") == line_by("Ann")
+}
+
+test "a cylinder's fills are listed as they were recorded, whatever their dates" {
+  io.save("cylinders.csv", register + "ST-2,232,2025-01-01\n")
+  late = Fill { ..fill_by("Cy"), date: day("2026-12-24") }
+  other = Fill { ..good_fill(), serial: "ST-2" }
+  for fill in [good_fill(), other, late] { shop().record(fill) }
+
+  io.remove("cylinders.csv")
+  expect shop().fills_of("AL-1001") == [good_fill(), late]
+  expect shop().fills_of("ST-2") == [other]
+  expect shop().fills_of("AL-100").is_empty()
+}
+
+test "a missing log has no fills, but one that can't be read is an error" {
+  expect fillers().is_empty()
+  expect not io.exists("fills.jsonl")
+
+  shop().record(good_fill())
+  Fs.denied = ["fills.jsonl"]
+  expect fillers() fails io.Error { reason: :denied, .. }
 }

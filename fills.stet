@@ -27,6 +27,9 @@ pub data Shop { register: Path, log: Path, test_years: TestYears = 5 }
 pub port Files {
   read_register(register: Path) reads register within forever -> ok(Text) | failed(io.Error)
 
+  // A log that's missing has no fills yet, so it reads as empty.
+  read_log(log: Path) reads log within forever -> ok(List<u8>) | failed(io.Error)
+
   // Creates the log if it's missing. The entry is on the disk once this answers `done`.
   append(log: Path, fill: Fill) writes log, keeps within forever
     -> done | damaged(DamagedLog) | failed(io.Error)
@@ -64,6 +67,19 @@ pub fn Shop.record(self, fill: Fill) fails Refusal | BadRegister | DamagedLog | 
   match Files.append(@log, fill) {
     :done => {}
     :damaged(damage) => fail damage
+    :failed(error) => fail error
+    :timed_out => fail file_error(@log, :busy)
+    :canceled => fail file_error(@log, :canceled)
+    :malformed => fail file_error(@log, :other)
+  }
+}
+
+// Returns a cylinder's fills in the order that they were recorded, even if it has since left the
+// register.
+pub fn Shop.fills_of(self, serial: Str) -> List<Fill> fails DamagedLog | io.Error
+    uses Files.read_log {
+  match Files.read_log(@log) {
+    :ok(contents) => entries.fills_of(serial, contents)
     :failed(error) => fail error
     :timed_out => fail file_error(@log, :busy)
     :canceled => fail file_error(@log, :canceled)
