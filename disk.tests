@@ -86,3 +86,20 @@ test "a missing log has no fills, but one that can't be read is an error" {
   Fs.denied = ["fills.jsonl"]
   expect fillers() fails io.Error { reason: :denied, .. }
 }
+
+fn serials_due(date: Str, test_years: fills.TestYears = 5) -> List<Text> {
+  Shop { ..shop(), test_years }.due_for_test(day(date)).map(cylinder => cylinder.serial)
+}
+
+test "a cylinder is due from the day that its test expires, and the oldest test comes first" {
+  io.save("cylinders.csv", register + "C,232,2022-01-08\nB,232,2019-05-05\nA,232,2022-01-08\n")
+  expect serials_due("2027-01-07") == ["B"]
+  expect serials_due("2027-01-08") == ["B", "C", "A"]
+  expect serials_due("2027-01-07", test_years: 1) == ["B", "C", "A", "AL-1001"]
+}
+
+test "a cylinder whose test date was mistyped into the future is refused, and listed as due" {
+  io.save("cylinders.csv", register.replace("2024", "2042"))
+  expect shop().record(good_fill()) fails :tested_after_fill(_)
+  expect serials_due("2027-01-07") == ["AL-1001"]
+}

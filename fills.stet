@@ -4,6 +4,7 @@ pub module
 
 import io
 import system
+import time { Date }
 import ./disk
 import ./entries
 import ./register as register_file
@@ -85,6 +86,17 @@ pub fn Shop.fills_of(self, serial: Str) -> List<Fill> fails DamagedLog | io.Erro
     :canceled => fail file_error(@log, :canceled)
     :malformed => fail file_error(@log, :other)
   }
+}
+
+// Returns the cylinders that can't be filled on `day` because of their test, oldest test first. To
+// plan ahead, pass a day in the future.
+pub fn Shop.due_for_test(self, day: Date) -> List<Cylinder> fails BadRegister | io.Error
+    uses Files.read_register {
+  claim if succeeds {
+    any Shop.cylinders returned cylinders { rules.lists_due(result, cylinders, day, @test_years) }
+  }
+
+  rules.due_for_test(@cylinders(), day, @test_years)
 }
 
 // Returns every cylinder in the register, in its order.

@@ -97,6 +97,15 @@ pub fn refusal(fill: Fill, register: [Cylinder], test_years: TestYears) -> Refus
   none
 }
 
+// Returns the cylinders that can't be filled on `day` because of their test, oldest test first.
+pub fn due_for_test(register: [Cylinder], day: Date, test_years: TestYears) -> List<Cylinder> {
+  claim lists_due(result, register, day, test_years)
+
+  register
+    .filter(cylinder => cylinder.test_refusal(day, test_years) is not none)
+    .sorted_by(cylinder => cylinder.last_test)
+}
+
 // The rules again, for claims. They share no arithmetic with the code that they judge.
 
 pub spec fn allows(cylinder: Cylinder, fill: Fill, test_years: Int) -> Bool {
@@ -109,7 +118,7 @@ pub spec fn allows(cylinder: Cylinder, fill: Fill, test_years: Int) -> Bool {
 
 // From the day of the test up to, but not including, its anniversary. A test on February 29 has
 // that on February 28, unless it falls in a leap year.
-pub spec fn is_in_test(cylinder: Cylinder, day: Date, test_years: Int) -> Bool {
+spec fn is_in_test(cylinder: Cylinder, day: Date, test_years: Int) -> Bool {
   tested = cylinder.last_test
   year = tested.year + test_years
   is_leap_year = year % 4 == 0 and (year % 100 != 0 or year % 400 == 0)
@@ -117,6 +126,13 @@ pub spec fn is_in_test(cylinder: Cylinder, day: Date, test_years: Int) -> Bool {
   yyyymmdd(tested.year, tested.month, tested.day)
     <= yyyymmdd(day.year, day.month, day.day)
     < yyyymmdd(year, tested.month, last)
+}
+
+pub spec fn lists_due(due: [Cylinder], register: [Cylinder], day: Date, test_years: Int) -> Bool {
+  (every cylinder in register { due.has(cylinder) or is_in_test(cylinder, day, test_years) })
+    and every cylinder in due {
+      register.has(cylinder) and not is_in_test(cylinder, day, test_years)
+    }
 }
 
 spec fn yyyymmdd(year: Int, month: Int, day: Int) -> Int { year * 10_000 + month * 100 + day }
