@@ -1,5 +1,73 @@
+import ./rules { day, good_fill }
+
+with fills
+
+fn shop() -> Shop { Shop { register: "cylinders.csv", log: "fills.jsonl" } }
+
 test "oxygen is read in tenths of a percent, and never rounded" {
   expect parse_oxygen("32.4")?.units == 324
   expect parse_oxygen("32")?.units == 320
   expect parse_oxygen(each("32.45", "0.32", "100.1", "-1", "")) is none
+}
+
+test "the fake files have one cylinder that's in test, and one that isn't" {
+  shop().record(good_fill())
+  expect shop().record(Fill { ..good_fill(), serial: "ST-2002" }) fails :test_expired(_)
+  expect shop().fills_of("AL-1001") == [good_fill()]
+  expect Files.log == entries.line_for(good_fill())
+  expect shop().due_for_test(day("2027-01-07")).map(cylinder => cylinder.serial) == ["ST-2002"]
+}
+
+test "a bad register stops every fill, and says where it's bad" {
+  Files.register = sample_register + "AL-1001,207,2019-01-01\n"
+  shop().record(good_fill()) catch e {
+    expect "{e}" == "line 4 of the cylinder register: AL-1001 is listed twice"
+  }
+
+  expect Files.append never called
+}
+
+test "a damaged log is reported by a listing and by a fill" {
+  Files.log = "oops\n"
+  expect shop().fills_of("AL-1001") fails DamagedLog.at_line(1)
+  expect shop().record(good_fill()) fails DamagedLog.at_end
+}
+
+test "a file that gives no answer is never taken for an empty one, or for a saved fill" {
+  Files.append.answer_next(each(:timed_out, :canceled, :malformed))
+  expect shop().record(good_fill()) fails io.Error { path: "fills.jsonl", .. }
+  Files.read_log.answer_next(each(:timed_out, :canceled, :malformed))
+  expect shop().fills_of("AL-1001") fails io.Error { path: "fills.jsonl", .. }
+  Files.read_register.answer_next(each(:timed_out, :canceled, :malformed))
+  expect shop().due_for_test(day("2027-01-07")) fails io.Error { path: "cylinders.csv", .. }
+}
+
+// Each attempt lands close to the limits of AL-1001, on one side or the other.
+type Offset = Int where -12 <= it <= 12
+data Attempt { days_past_expiry: Offset, tenths_off: Offset, over_pressure: Offset }
+
+test "after any attempts, the log has just the safe ones" (attempts: List<Attempt>) {
+  var accepted = List<Fill>()
+  for attempt in attempts {
+    fill = Fill {
+      ..good_fill(),
+      date: day("2029-03-15").plus_days(attempt.days_past_expiry) else panic("that's a date"),
+      analyzed_oxygen: Percent.units(320 + attempt.tenths_off),
+      pressure: 207 + attempt.over_pressure,
+    }
+
+    before = Files.log
+    if attempt.days_past_expiry < 0
+        and attempt.tenths_off.abs() <= 10
+        and attempt.over_pressure <= 0 {
+      shop().record(fill)
+      accepted.push(fill)
+      expect Files.log.starts_with(before)
+    } else {
+      expect shop().record(fill) fails Refusal(_)
+      expect Files.log == before
+    }
+  }
+
+  expect shop().fills_of("AL-1001") == accepted
 }
