@@ -1,4 +1,6 @@
+import sim
 import system { FakeDisk }
+import tasks
 import ./fills { Shop }
 import ./rules { day, good_fill }
 
@@ -102,4 +104,77 @@ test "a cylinder whose test date was mistyped into the future is refused, and li
   io.save("cylinders.csv", register.replace("2024", "2042"))
   expect shop().record(good_fill()) fails :tested_after_fill(_)
   expect serials_due("2027-01-07") == ["AL-1001"]
+}
+
+fn is_accepted(name: Str) -> Bool {
+  shop().record(fill_by(name)) catch _ { return false }
+  true
+}
+
+// Records one fill, and leaves the log ending in one of the ways that a writer may find it.
+fn start_log() -> List<u8> {
+  shop().record(fill_by("Ann"))
+  io.save("fills.jsonl", line_by("Ann") + each("", `{"date":"20`))
+  io.read("fills.jsonl")
+}
+
+// A fill that wasn't accepted may or may not be in the log, but it's never there in part.
+fn expect_recovery(before: [u8], name: Str, was_accepted: Bool) {
+  shop().record(fill_by("Cy"))
+  expect io.read("fills.jsonl").starts_with(before)
+  expect fillers() == ["Ann", name, "Cy"] or (not was_accepted and fillers() == ["Ann", "Cy"])
+}
+
+test "a power cut at any point of a fill loses none that was accepted" {
+  before = start_log()
+  name = "Bo".repeat(600)  // The entry spans three sectors, and each may be lost by itself.
+  cut_after = each(0..10)
+  Fs.power_loss_after = cut_after
+  was_accepted = is_accepted(name)
+  expect was_accepted or cut_after < 9
+  Fs.restart(each(0..16))
+  expect fillers()[0] == "Ann"
+  expect_recovery(before, name, was_accepted)
+}
+
+test "a power cut just after another writer was killed leaves a log that can be read" {
+  shop().record(fill_by("Ann"))
+  io.open_to_write("fills.jsonl").add(line_by("Killed".repeat(200)))  // This is never synced.
+  Fs.power_loss_after = each(0..10)
+  was_accepted = is_accepted("Bo")
+  Fs.restart(each(0..16))
+  shop().record(fill_by("Cy"))
+  expect fillers()[0] == "Ann" and fillers().last() == "Cy"
+  expect fillers().has("Bo") or not was_accepted
+}
+
+test "a disk that fails any one call of a fill loses none that was accepted" {
+  call_count = 40  // This is more than a fill makes, as the last round confirms.
+  before = start_log()
+  failing_call = each(0..=call_count)
+  Fs.failing_calls = [failing_call]
+  was_accepted = is_accepted("Bo")
+  expect failing_call < call_count or (was_accepted and not Fs.failing_calls.is_empty())
+  Fs.failing_calls = []
+  if each(false, true) { Fs.restart(0) }
+  expect_recovery(before, "Bo", was_accepted)
+}
+
+test "fillers who record at the same time each get one whole entry" {
+  _ = start_log()
+  names: List<Text> = ["Bo", "Cy", "Di"]
+  accepted = simulate(() => tasks.map(names, name => is_accepted(name)))
+
+  logged = fillers()
+  expect logged[0] == "Ann"
+  for index, name in names {
+    count = logged.count(each => each == name)
+    expect count == 1 or (count == 0 and not accepted[index])
+  }
+}
+
+test "on a working disk, no filler is turned away because of another" {
+  names = List.filled_by(20, number => "filler {number}")
+  _ = tasks.map(names, name => shop().record(fill_by(name)))
+  expect fillers().sorted() == names.sorted()
 }
