@@ -13,3 +13,15 @@
 4. A refused fill changes neither the register nor the log.
 5. A fill that was accepted is in the log, once, and no later fill alters or moves it.
 6. A cylinder that would be refused for its test is on the list of those due for testing.
+
+## Other rules
+- A test expires on its anniversary. One from February 29 expires on February 28, unless that year has a leap day too.
+- The caller gives each fill's date, and it isn't compared with the clock or with earlier entries. The register has only the last test, so a fill from before that test can't be entered late.
+- Two identical fills are two entries.
+- The register is read afresh for each call. One bad row, or a serial that's listed twice, fails every call that reads it until it's mended.
+- The register's column names may be in any case. Spaces around its cells are ignored, and so are empty rows.
+- A missing register is an error, but a missing log has no fills. The log's folder has to exist.
+- A cylinder's fills are still listed after it has left the register.
+- A damaged line anywhere in the log fails every listing. It stops new fills only if it's the last line, which also keeps a wrong path from spoiling a file such as the register.
+- A last line that has NUL bytes in it is taken for one that a power cut tore.
+- A listing doesn't wait for writers, so it may show a fill that's being recorded, and that a disk error then takes back.

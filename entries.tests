@@ -56,6 +56,12 @@ test "a damaged line is reported, and not skipped" {
   expect fillers(line + line.replace("32.4", "324")) fails DamagedLog.at_line(2)
 }
 
+test "damage is put in words, and a mark that's added by hand gets past it" {
+  expect "{DamagedLog.at_line(2)}" == "line 2 of the fill log isn't a fill"
+  expect "{DamagedLog.at_end}" == "the last line of the fill log isn't a fill"
+  expect fillers(added("oops{unfinished_mark}\n", good_fill())) == ["Ann"]
+}
+
 test "nothing is added to a file of another kind" {
   expect lead_in(
     "serial,working_pressure,last_test\nA,207,2024-01-01" + each("", "\n", "\r\n\r\n")
