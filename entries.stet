@@ -67,6 +67,8 @@ pub fn lead_in(ending: [u8]) -> Text fails DamagedLog {
 pub fn has_last_line(ending: [u8]) -> Bool { last_line_start(ending) > 0 }
 
 fn last_line_start(ending: [u8]) -> Size {
+  claim result <= ending.size
+
   if ending.trim_end().find_last('\n') is some(newline) { newline + 1 } else { 0 }
 }
 
