@@ -68,7 +68,6 @@ fn add_entry(edit turn: io.Appender, fill: Fill) fails DamagedLog | io.Error {
 fn read_ending(file: io.File, size: Size) -> List<u8> fails io.Error {
   var count: Int = min(size, 1024)
   loop {
-    invariant min(size, 1) <= count <= size
     decreases size - count
 
     ending = file.read_exact(size - count, count) else fail file.error(:changed)

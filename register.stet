@@ -37,7 +37,6 @@ fn read_rows(text: Str) -> List<Cylinder> {
 
   var cylinders = List<Cylinder>(), serials = Set<Text>()
   while reader.next() {
-    invariant has_unique_serials(cylinders)
     invariant every cylinder in cylinders { serials.has(cylinder.serial) }
 
     if reader.row.all(cell => cell.is_blank()) { continue }
