@@ -5,6 +5,7 @@
 - **Is a fill over the working pressure unsafe?** SPEC.md names only the date and the oxygen. It's refused here, with no allowance for a hot fill or a "+" rating.
 - **Bar or psi?** Pressures are whole numbers with no unit, so the register and the fills have to use the same one.
 - **Paths, or handles?** SPEC.md has the caller pass paths, and Stet lets only a trusted package open a path. So importers have to mark this one `trusted`. Taking file handles would avoid that.
+- **How many NUL bytes may pass for one torn entry?** Entries have no size limit, so NUL bytes at the end of the log could be one long entry that a power cut tore, or many that a disk wiped. Fewer than 4,096 are skipped, which could hide about 30 wiped fills. More are reported as damage, so a power cut during an entry of over 4 KB may need a mark by hand.
 
 ## Rules that must always hold
 1. No cylinder is filled on or after the day that its test expires.
@@ -23,5 +24,5 @@
 - A missing register is an error, but a missing log has no fills. The log's folder has to exist.
 - A cylinder's fills are still listed after it has left the register.
 - A damaged line anywhere in the log fails every listing. It stops new fills only if it's the last line, which also keeps a wrong path from spoiling a file such as the register.
-- A last line that has NUL bytes in it is taken for one that a power cut tore.
+- A line is taken for torn only if a crash could have left it: it's the start of one entry, perhaps with whole sectors turned to NUL bytes, and then pieces of marks.
 - A listing doesn't wait for writers, so it may show a fill that's being recorded, and that a disk error then takes back.

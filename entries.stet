@@ -5,6 +5,7 @@
 
 import json
 import ./rules { Fill }
+import ./tears { unfinished_mark }
 
 // A line isn't a fill, and a crash can't explain it.
 pub type DamagedLog = at_line(Int) | at_end
@@ -18,9 +19,6 @@ pub DamagedLog is Shown {
   }
 }
 
-// It has no quotes, so it can't complete the JSON that it follows.
-const unfinished_mark = `{unfinished}`
-
 type Line = entry(Fill) | blank | unfinished | marked | damaged
 
 // `line` includes its newline, if it has one. A whole entry counts even without that, since an
@@ -32,9 +30,7 @@ fn classify(line: [u8]) -> Line {
 
   is_ended = line.has('\n')
   if is_ended and content.ends_with(unfinished_mark) { return :marked }
-
-  // A kill leaves the start of a line. A power cut can also leave zeros in any part of it.
-  if (not is_ended and content.starts_with(`{`)) or content.has(0) { :unfinished } else { :damaged }
+  if tears.is_torn(content, is_ended) { :unfinished } else { :damaged }
 }
 
 fn decode(content: [u8]) -> Fill? {

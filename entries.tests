@@ -1,4 +1,5 @@
 import ./rules { good_fill }
+import ./tears { zeros }
 
 fn fill_by(name: Str) -> Fill { Fill { ..good_fill(), filled_by: name } }
 
@@ -66,6 +67,26 @@ test "nothing is added to a file of another kind" {
   expect lead_in(
     "serial,working_pressure,last_test\nA,207,2024-01-01" + each("", "\n", "\r\n\r\n")
   ) fails DamagedLog.at_end
+
+  expect lead_in(each(`{"setting":1}`, `{}`)) fails DamagedLog.at_end
+}
+
+test "a log that was saved as UTF-16 is reported" {
+  text = line_for(good_fill()).repeat(each(1, 3))
+  is_big_endian = each(false, true)
+  var log = List<u8>()
+  for char in (each("", "\u{feff}") + each(text, text.trim())).chars {
+    if is_big_endian { log.put_be16(u16(Int(char))) } else { log.put_le16(u16(Int(char))) }
+  }
+
+  expect fillers(log) fails DamagedLog.at_line(1)
+}
+
+test "a log whose lines have run together, or been wiped, is reported" {
+  line = line_for(good_fill())
+  log = each(line.repeat(3).replace("\n", each("\r", " ")), zeros(line.size * 100))
+  expect fillers(log) fails DamagedLog.at_line(1)
+  expect lead_in(log) fails DamagedLog.at_end
 }
 
 test "adding to any log that can be read adds just that fill" (junk: List<u8>, is_cut: Bool) {

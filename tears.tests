@@ -1,0 +1,51 @@
+import sim
+import ./entries
+import ./rules { Fill, good_fill }
+
+pub fn zeros(count: Size) -> Text { "\u{0}".repeat(count) }
+
+fn entry_by(name: Str) -> Text {
+  entries.line_for(Fill { ..good_fill(), filled_by: name }).trim()
+}
+
+test "the start of any entry is torn, with or without the start of a mark" (fill: Fill) {
+  entry = entries.line_for(fill).trim().bytes
+  mark = unfinished_mark.bytes[..Sim.below(unfinished_mark.size)]
+  for size in 1..entry.size {
+    expect is_torn(concat([entry[..size], mark]), is_ended: false)
+  }
+}
+
+test "an entry is torn if it has lost its first bytes, its last bytes or a whole sector" {
+  entry = entry_by("Bo".repeat(600))
+  expect is_torn(zeros(3) + entry[3..], is_ended: true)
+  expect is_torn(entry[..1300] + zeros(3), is_ended: false)
+  expect is_torn(entry[..40] + zeros(512) + entry[552..], is_ended: true)
+  expect not is_torn(entry[..40] + zeros(511) + entry[551..], is_ended: true)
+}
+
+test "a line that has its newline and no zeros isn't torn" {
+  expect not is_torn(`{"date":"20`, is_ended: true)
+}
+
+test "other JSON isn't torn, even without a newline" {
+  other = each(`{"setting":1}`, `{}`, `{"setting":`, `{"date":"2027-01-07","note":"`, `[1`, "un")
+  expect not is_torn(other, is_ended: false)
+}
+
+test "an entry that was spoiled by hand isn't torn, even without a newline" {
+  (good, bad) = each(("32.4", "324"), ("200", "high"), (`"AL-1001"`, `"AL-1001`), ("}", "}}"))
+  expect not is_torn(entry_by("Ann").replace(good, bad), is_ended: false)
+}
+
+test "a line that holds more than one entry isn't torn" {
+  between = each("", " ", "\r", zeros(1), zeros(512))
+  first = each(entry_by("Ann"), zeros(3) + entry_by("Ann")[3..])
+  expect not is_torn(first + between + entry_by("Bo")[..20], is_ended: false)
+}
+
+test "zeros are torn up to the size of a block, and binary data isn't" {
+  expect is_torn(zeros(4095), is_ended: false)
+  expect not is_torn(zeros(4096), is_ended: false)
+  expect not is_torn(zeros(3) + "\u{18}ftypmp42", is_ended: false)
+}
