@@ -64,14 +64,14 @@ fn add_entry(edit turn: io.Appender, fill: Fill) fails DamagedLog | io.Error {
   turn.sync()
 }
 
-// Reads just enough to have the last line, so that a fill takes no longer as the log grows.
+// Reads just enough to check how the log ends, so that a fill takes no longer as the log grows.
 fn read_ending(file: io.File, size: Size) -> List<u8> fails io.Error {
   var count: Int = min(size, 1024)
   loop {
     decreases size - count
 
     ending = file.read_exact(size - count, count) else fail file.error(:changed)
-    if count == size or entries.has_last_line(ending) { return ending }
+    if count == size or entries.is_enough(ending) { return ending }
     count = min(size, count * 2)
   }
 }

@@ -1,8 +1,10 @@
+import codec
 import sim
 import system { FakeDisk }
 import tasks
 import ./fills { Shop }
 import ./rules { day, good_fill }
+import ./tears { zeros }
 
 const register = "serial,working_pressure,last_test\nAL-1001,207,2024-03-15\n"
 
@@ -52,6 +54,27 @@ test "the register is left alone if it's given as the log" {
   mistaken = Shop { ..shop(), log: "cylinders.csv" }
   expect mistaken.record(good_fill()) fails DamagedLog.at_end
   expect io.read_text("cylinders.csv") == register
+}
+
+// A zip file that holds one empty file. Its last 22 bytes say where its directory is.
+const zip_hex = "504b03041400000000000000275e0000000000000000000000000100000061504b0102140314"
+  + "00000000000000275e00000000000000000000000001000000000000000000000080010000000061"
+  + "504b050600000000010001002f0000001f0000000000"
+
+test "a file of another kind is left alone if it's given as the log" {
+  zip = codec.from_hex(zip_hex) else panic("that's hex")
+  contents = each(
+    zip,
+    concat([zip[..zip.size - 6], "\u{0}\n", zeros(4)]),  // A zip file's last line may be all zeros.
+    concat(["notes.txt", zeros(503), "hello\n", zeros(2042)]),  // So is a tar file's.
+    concat([register, "\n".repeat(3000), zeros(1)]),
+    concat([`{"setting":1}`]),
+  )
+
+  io.save("fills.jsonl", contents)
+  expect shop().record(good_fill()) fails DamagedLog.at_end
+  expect io.read("fills.jsonl") == contents
+  expect fillers() fails DamagedLog.at_line(1)
 }
 
 test "a line that a crash cut short is marked, and kept" {

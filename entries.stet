@@ -19,18 +19,24 @@ pub DamagedLog is Shown {
   }
 }
 
-type Line = entry(Fill) | blank | unfinished | marked | damaged
+// A torn entry that kept its newline gets its mark on the next line, and that may be torn too. So
+// lines that hold only marks are told apart from those that hold more.
+type Line = entry(Fill) | blank | torn_entry | marked_entry | torn_mark | mark | damaged
 
-// `line` includes its newline, if it has one. A whole entry counts even without that, since an
-// editor may have dropped it.
-fn classify(line: [u8]) -> Line {
+// `line` has no newline, and `is_ended` says whether one follows it. A whole entry counts even
+// without that, since an editor may have dropped it.
+fn classify(line: [u8], is_ended: Bool) -> Line {
   content = line.trim()
   if content.is_empty() { return :blank }
   if decode(content) is some(fill) { return :entry(fill) }
 
-  is_ended = line.has('\n')
-  if is_ended and content.ends_with(unfinished_mark) { return :marked }
-  if tears.is_torn(content, is_ended) { :unfinished } else { :damaged }
+  is_only_marks = tears.is_only_marks(content)
+  if content.ends_with(unfinished_mark) {
+    return if is_only_marks { :mark } else { :marked_entry }
+  }
+
+  if not tears.is_torn(content, is_ended) { return :damaged }
+  if is_only_marks { :torn_mark } else { :torn_entry }
 }
 
 fn decode(content: [u8]) -> Fill? {
@@ -44,28 +50,45 @@ pub fn line_for(fill: Fill) -> Text {
 }
 
 // Returns what to add to the log before another entry can follow it, which is usually nothing.
-// `ending` is the whole log, or enough of its end for `has_last_line`.
+// `ending` is the whole log, or enough of its end for `is_enough`.
 //
 // It fails if that doesn't look like a fill log, so that a wrong path can't spoil another file.
 pub fn lead_in(ending: [u8]) -> Text fails DamagedLog {
-  match classify(ending[last_line_start(ending)..]) {
-    :entry(_) | :blank | :marked => if ending.is_empty() or ending.ends_with("\n") {
-      ""
-    } else {
-      "\n"
-    }
-    :unfinished => "{unfinished_mark}\n"
-    :damaged => fail DamagedLog.at_end
-  }
+  if ends_torn(ending) { return "{unfinished_mark}\n" }
+  if ending.is_empty() or ending.ends_with("\n") { "" } else { "\n" }
 }
 
-// Whether the end of a log reaches back past the start of its last line that isn't blank.
-pub fn has_last_line(ending: [u8]) -> Bool { last_line_start(ending) > 0 }
+// Many kinds of file end in a few zeros, so a line that looks torn isn't enough. It has to follow
+// an entry, a mark or the start of the file.
+fn ends_torn(ending: [u8]) -> Bool fails DamagedLog {
+  var is_torn = false, has_torn_entry = false
+  lines = ending.split('\n').list()
+  for index, line in reverse lines {
+    match classify(line, is_ended: index < lines.size - 1) {
+      :entry(_) | :marked_entry | :mark => break
+      :blank => {}
+      :torn_mark if not has_torn_entry => is_torn = true
+      :torn_entry if not has_torn_entry => (is_torn, has_torn_entry) = (true, true)
+      :torn_mark | :torn_entry | :damaged => fail DamagedLog.at_end
+    }
+  }
 
-fn last_line_start(ending: [u8]) -> Size {
-  claim result <= ending.size
+  is_torn
+}
 
-  if ending.trim_end().find_last('\n') is some(newline) { newline + 1 } else { 0 }
+// Whether this much of the end of a log gives `lead_in` the same answer as all of it would.
+pub fn is_enough(ending: [u8]) -> Bool {
+  lines = ending.split('\n').list()
+
+  // The first line may have lost its start.
+  for index in reverse 1..lines.size {
+    match classify(lines[index], is_ended: index < lines.size - 1) {
+      :entry(_) | :marked_entry | :mark | :damaged => return true
+      :blank | :torn_mark | :torn_entry => {}
+    }
+  }
+
+  false
 }
 
 // Returns one cylinder's fills, in the order that they were logged.
@@ -74,26 +97,26 @@ pub fn fills_of(serial: Str, log: [u8]) -> List<Fill> fails DamagedLog {
     every fill in result { fill.serial == serial }
   }
 
-  var fills = List<Fill>(), rest = log, line_number = 0
-  var first_unmarked: Int? = none
-  while not rest.is_empty() {
-    decreases rest.size
-
-    line_size = min(rest.find_or_end('\n') + 1, rest.size)
+  var fills = List<Fill>(), line_number = 0, unread = log.size
+  var unmarked_tear: Int? = none
+  for line in log.split('\n') {
     line_number += 1
-    match classify(rest[..line_size]) {
-      :entry(fill) => {
-        // A writer would have marked that line, so it was damaged later and may have been a fill.
-        if first_unmarked is some(number) { fail DamagedLog.at_line(number) }
-        if fill.serial == serial { fills.push(fill) }
-      }
-      :blank => {}
-      :unfinished => first_unmarked = first_unmarked else line_number
-      :marked => first_unmarked = none
-      :damaged => fail DamagedLog.at_line(line_number)
+    unread -= line.size + 1
+    kind = classify(line, is_ended: unread >= 0)
+
+    // A writer marks a torn line before it adds anything else. So this one was damaged later, and
+    // may have been a fill.
+    if unmarked_tear is some(number) and kind is :entry(_) | :torn_entry | :marked_entry {
+      fail DamagedLog.at_line(number)
     }
 
-    rest = rest[line_size..]
+    match kind {
+      :entry(fill) => if fill.serial == serial { fills.push(fill) }
+      :blank | :marked_entry => {}
+      :torn_entry | :torn_mark => unmarked_tear = unmarked_tear else line_number
+      :mark => unmarked_tear = none
+      :damaged => fail DamagedLog.at_line(line_number)
+    }
   }
 
   fills

@@ -71,7 +71,7 @@ test "nothing is added to a file of another kind" {
   expect lead_in(each(`{"setting":1}`, `{}`)) fails DamagedLog.at_end
 }
 
-test "a log that was saved as UTF-16 is reported" {
+test "a log that was saved as UTF-16 is reported, and nothing is added to it" {
   text = line_for(good_fill()).repeat(each(1, 3))
   is_big_endian = each(false, true)
   var log = List<u8>()
@@ -80,6 +80,16 @@ test "a log that was saved as UTF-16 is reported" {
   }
 
   expect fillers(log) fails DamagedLog.at_line(1)
+  expect lead_in(log) fails DamagedLog.at_end
+}
+
+test "a crash tears only one entry, so a second is reported, marked or not" {
+  line = line_for(good_fill())
+  torn = zeros(3) + line[3..]
+  expect fillers(line + torn) == ["Ann"]
+  expect fillers(line + torn + each(torn, `{"da`, `{"da{unfinished}`)) fails DamagedLog.at_line(2)
+  expect fillers(line + torn + torn + "{unfinished_mark}\n" + line) fails DamagedLog.at_line(2)
+  expect lead_in(line + each(torn, zeros(3) + "\n") + torn) fails DamagedLog.at_end
 }
 
 test "a log whose lines have run together, or been wiped, is reported" {

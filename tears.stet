@@ -35,6 +35,9 @@ pub fn is_torn(content: [u8], is_ended: Bool) -> Bool {
   is_unfinished_entry(entry.cut(0).0) and has_only_whole_sectors_lost(entry)
 }
 
+// Whether the line has nothing of an entry in it.
+pub fn is_only_marks(content: [u8]) -> Bool { without_marks(content).is_empty() }
+
 // Removes the zeros, marks and pieces of marks from the end of a line.
 fn without_marks(content: [u8]) -> [u8] {
   var rest = content
