@@ -171,6 +171,61 @@ test "a power cut just after another writer was killed leaves a log that can be 
   expect fillers().has("Bo") or not was_accepted
 }
 
+test "a power cut after the first fill loses neither it nor the new log" {
+  shop().record(fill_by("Ann"))
+  Fs.restart(each(0..4))
+  expect fillers() == ["Ann"]
+}
+
+test "a power cut that loses a newline doesn't lose the accepted fill before it" {
+  io.save("fills.jsonl", line_by("Ann").trim() + zeros(each(1, 2)))
+  expect fillers() == ["Ann"]
+  shop().record(fill_by("Bo"))
+  expect fillers() == ["Ann", "Bo"]
+}
+
+// Names differ in size, so that sectors end at every part of an entry or a mark.
+type NameSize = Int where 0 <= it <= 1200
+type CutAfter = Int where 0 <= it <= 6
+type Event = fill | killed(written: u8) | power_cut(after: CutAfter, seed: u8) | newline_dropped
+type History = List<(Event, NameSize)> where it.size <= 12
+
+// Makes the calls that a writer would, up to the point where it has written that many bytes.
+fn kill_writer(name: Str, written: Size) {
+  lead_in = entries.lead_in(io.read("fills.jsonl")).into_bytes()
+  var turn = io.open_appender("fills.jsonl")
+  turn.add(lead_in.first_items(written))
+  if written <= lead_in.size { return }
+  turn.sync()
+  turn.add(line_by(name).bytes.first_items(written - lead_in.size))
+}
+
+test "after any crashes, each accepted fill is listed once and in order" (history: History) {
+  shop().record(fill_by("Ann"))
+  var tried: List<Text> = ["Ann"], accepted: List<Text> = ["Ann"]
+  for number, (event, name_size) in history {
+    name = "{number}" + "x".repeat(name_size)
+    tried.push(name)
+    match event {
+      :fill => {
+        shop().record(fill_by(name))
+        accepted.push(name)
+      }
+      :killed(written) => kill_writer(name, written)
+      :power_cut(after, seed) => {
+        Fs.power_loss_after = after
+        if is_accepted(name) { accepted.push(name) }
+        Fs.restart(seed)
+      }
+      :newline_dropped => io.save("fills.jsonl", io.read("fills.jsonl").trim_end())
+    }
+
+    listed = fillers()
+    expect listed.filter(each => accepted.has(each)) == accepted
+    expect tried.filter(each => listed.has(each)) == listed
+  }
+}
+
 test "a disk that fails any one call of a fill loses none that was accepted" {
   call_count = 40  // This is more than a fill makes, as the last round confirms.
   before = start_log()

@@ -26,9 +26,10 @@ type Line = entry(Fill) | blank | torn_entry | marked_entry | torn_mark | mark |
 // `line` has no newline, and `is_ended` says whether one follows it. A whole entry counts even
 // without that, since an editor may have dropped it.
 fn classify(line: [u8], is_ended: Bool) -> Line {
+  if fill_in(line) is some(fill) { return :entry(fill) }
+
   content = line.trim()
   if content.is_empty() { return :blank }
-  if decode(content) is some(fill) { return :entry(fill) }
 
   is_only_marks = tears.is_only_marks(content)
   if content.ends_with(unfinished_mark) {
@@ -39,8 +40,15 @@ fn classify(line: [u8], is_ended: Bool) -> Line {
   if is_only_marks { :torn_mark } else { :torn_entry }
 }
 
-fn decode(content: [u8]) -> Fill? {
-  json.decode<Fill>(content) catch _ { none }
+// A writer puts back an entry's missing newline, and each power cut may turn that into a zero. The
+// limit is well under an entry's size, so that the zeros can't be the next entry.
+const max_lost_newlines = 32
+
+fn fill_in(line: [u8]) -> Fill? {
+  content = line.trim_end()
+  entry = content.trim_end_chars("\u{0}")
+  if content.size - entry.size > max_lost_newlines { return none }
+  json.decode<Fill>(entry) catch _ { none }
 }
 
 pub fn line_for(fill: Fill) -> Text {

@@ -92,6 +92,11 @@ test "a crash tears only one entry, so a second is reported, marked or not" {
   expect lead_in(line + each(torn, zeros(3) + "\n") + torn) fails DamagedLog.at_end
 }
 
+test "an entry that was wiped isn't taken for the lost newline of the one before it" {
+  line = line_for(good_fill())
+  expect fillers(line.trim() + zeros(line.size) + "\n" + line) fails DamagedLog.at_line(1)
+}
+
 test "a log whose lines have run together, or been wiped, is reported" {
   line = line_for(good_fill())
   log = each(line.repeat(3).replace("\n", each("\r", " ")), zeros(line.size * 100))
