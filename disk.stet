@@ -5,6 +5,9 @@ import ./entries { DamagedLog }
 import ./fills { Files }
 import ./rules { Fill }
 
+// This is enough for several entries. A read that isn't enough is doubled.
+const first_read_size = 1024
+
 pub data DiskFiles {}
 
 pub DiskFiles is Files {
@@ -55,7 +58,7 @@ fn add_entry(edit turn: io.Appender, fill: Fill) fails DamagedLog | io.Error {
     turn.added.ends_with(entries.line_for(fill)) and turn.synced_size == turn.size
   }
 
-  turn.add(entries.lead_in(read_ending(turn.file, turn.size)))
+  turn.add(entries.lead_in(read_ends(turn.file, turn.size)))
 
   // A writer that was killed may have left bytes that aren't on the disk yet. They're synced first,
   // so that a power cut can only tear the last line.
@@ -64,9 +67,26 @@ fn add_entry(edit turn: io.Appender, fill: Fill) fails DamagedLog | io.Error {
   turn.sync()
 }
 
-// Reads just enough to check how the log ends, so that a fill takes no longer as the log grows.
+// Leaves out the middle of a long log, so that a fill takes no longer as the log grows.
+fn read_ends(file: io.File, size: Size) -> List<u8> fails io.Error {
+  ending = read_ending(file, size)
+  if ending.size == size { ending } else { read_start(file, size) + ending }
+}
+
+// Reads at least the first line.
+fn read_start(file: io.File, size: Size) -> List<u8> fails io.Error {
+  var count: Int = min(size, first_read_size)
+  loop {
+    decreases size - count
+
+    start = file.read_exact(0, count) else fail file.error(:changed)
+    if count == size or start.has('\n') { return start }
+    count = min(size, count * 2)
+  }
+}
+
 fn read_ending(file: io.File, size: Size) -> List<u8> fails io.Error {
-  var count: Int = min(size, 1024)
+  var count: Int = min(size, first_read_size)
   loop {
     decreases size - count
 

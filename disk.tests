@@ -77,6 +77,20 @@ test "a file of another kind is left alone if it's given as the log" {
   expect fillers() fails DamagedLog.at_line(1)
 }
 
+test "a tar file that holds a log is left alone" {
+  contents = "fills.jsonl" + zeros(501) + line_by("Ann").repeat(70) + zeros(1398)
+  io.save("fills.jsonl", contents)
+  expect shop().record(good_fill()) fails DamagedLog.at_line(1)
+  expect io.read_text("fills.jsonl") == contents
+}
+
+test "a damaged line doesn't stop a fill if an entry comes after it" {
+  before = each("oops\n", line_by("Ann") + "oops\n") + line_by("Bo").repeat(each(1, 20))
+  io.save("fills.jsonl", before)
+  shop().record(fill_by("Cy"))
+  expect io.read_text("fills.jsonl") == before + line_by("Cy")
+}
+
 test "a line that a crash cut short is marked, and kept" {
   io.save("fills.jsonl", line_by("Ann") + `{"date":"20`)
   shop().record(fill_by("Bo"))

@@ -58,19 +58,25 @@ pub fn line_for(fill: Fill) -> Text {
 }
 
 // Returns what to add to the log before another entry can follow it, which is usually nothing.
-// `ending` is the whole log, or enough of its end for `is_enough`.
+// `log` may leave out what lies between its first line and an ending that `is_enough`.
 //
 // It fails if that doesn't look like a fill log, so that a wrong path can't spoil another file.
-pub fn lead_in(ending: [u8]) -> Text fails DamagedLog {
-  if ends_torn(ending) { return "{unfinished_mark}\n" }
-  if ending.is_empty() or ending.ends_with("\n") { "" } else { "\n" }
+pub fn lead_in(log: [u8]) -> Text fails DamagedLog {
+  if not ends_torn(log) {
+    return if log.is_empty() or log.ends_with("\n") { "" } else { "\n" }
+  }
+
+  // A tar file that holds a log ends in entries and then zeros, so only its start gives it away.
+  (first_line, rest) = log.cut('\n')
+  if classify(first_line, is_ended: rest is not none) is :damaged { fail DamagedLog.at_line(1) }
+  "{unfinished_mark}\n"
 }
 
 // Many kinds of file end in a few zeros, so a line that looks torn isn't enough. It has to follow
 // an entry, a mark or the start of the file.
-fn ends_torn(ending: [u8]) -> Bool fails DamagedLog {
+fn ends_torn(log: [u8]) -> Bool fails DamagedLog {
   var is_torn = false, has_torn_entry = false
-  lines = ending.split('\n').list()
+  lines = log.split('\n').list()
   for index, line in reverse lines {
     match classify(line, is_ended: index < lines.size - 1) {
       :entry(_) | :marked_entry | :mark => break
@@ -84,7 +90,7 @@ fn ends_torn(ending: [u8]) -> Bool fails DamagedLog {
   is_torn
 }
 
-// Whether this much of the end of a log gives `lead_in` the same answer as all of it would.
+// Whether this much of the end of a log has all the lines that `ends_torn` would look at.
 pub fn is_enough(ending: [u8]) -> Bool {
   lines = ending.split('\n').list()
 

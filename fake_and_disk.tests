@@ -19,7 +19,7 @@ table KnownSerial | serial: Str {
 type Call = record(KnownSerial, is_long: Bool) | fills_of(KnownSerial) | due_for_test | cylinders
 type Register = sample | retested | from_spreadsheet | listed_twice | empty
 
-// The real provider reads only the end of the log, so some pieces are longer than its first read.
+// The real provider reads only the ends of the log, so some pieces are longer than its first read.
 type Piece =
   | entry
   | long_entry
@@ -108,6 +108,14 @@ fn expect_same_answers(steps: [Step]) {
 
 test "the fake files and the real ones agree on any calls" (steps: List<Step>) {
   expect_same_answers(steps)
+}
+
+test "they agree on a torn log however it starts" {
+  steps: List<Step> = [:add_to_log(each(Piece.all)), :add_to_log(each(Piece.all))]
+  ending: List<Piece> = [:blank_lines, :entry, :newline, :cut_entry]
+  expect_same_answers(
+    steps + ending.map(piece => Step.add_to_log(piece)) + [:call(:record(:in_test, is_long: false))]
+  )
 }
 
 test "they agree however the log ends" {

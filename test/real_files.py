@@ -1,0 +1,62 @@
+#!/usr/bin/env python3
+"""Runs the built demo on a real disk, with files that other programs wrote."""
+
+import io
+import pathlib
+import shutil
+import subprocess
+import tarfile
+import tempfile
+import zipfile
+
+ENTRY = (
+    '{"date":"2027-01-07","serial":"AL-1001","planned_oxygen":32.0,"analyzed_oxygen":32.4,'
+    '"pressure":200,"filled_by":"Ann"}\n'
+)
+
+
+def zip_of(count):
+    contents = io.BytesIO()
+    with zipfile.ZipFile(contents, "w", zipfile.ZIP_DEFLATED) as archive:
+        for number in range(count):
+            archive.writestr(f"sheet{number}.xml", ENTRY * number)
+    return contents.getvalue()
+
+
+def tar_of(data):
+    contents = io.BytesIO()
+    with tarfile.open(fileobj=contents, mode="w") as archive:
+        member = tarfile.TarInfo("fills.jsonl")
+        member.size = len(data)
+        archive.addfile(member, io.BytesIO(data))
+    return contents.getvalue()
+
+
+with tempfile.TemporaryDirectory() as folder:
+    demo, log = pathlib.Path(folder, "demo"), pathlib.Path(folder, "fills.jsonl")
+    subprocess.run(["stet", "build", "demo/main.stet", "--dev", "-o", demo], check=True)
+    shutil.copy("demo/cylinders.csv", folder)
+
+    def run_demo():
+        return subprocess.run([demo], cwd=folder, capture_output=True, text=True, timeout=60)
+
+    # Programs that record at once each add one whole entry.
+    runs = [subprocess.Popen([demo], cwd=folder, stdout=subprocess.DEVNULL) for _ in range(20)]
+    assert [run.wait(timeout=60) for run in runs] == [0] * 20
+    assert log.read_text() == ENTRY * 20
+
+    # A long log that ends in a torn entry is listed in full.
+    before = ENTRY.replace("AL-1001", "ST-2002") * 200_000 + ENTRY * 2 + ENTRY[:40]
+    log.write_text(before)
+    assert run_demo().stdout.count("AL-1001 got") == 3
+    assert log.read_text() == before + "{unfinished}\n" + ENTRY
+
+    # A file of another kind is left alone.
+    others = [zip_of(count) for count in range(60)]
+    others += [(ENTRY * 3).encode(name) for name in ["utf-16", "utf-16-le", "utf-16-be", "utf-32"]]
+    others += [tar_of(ENTRY.encode() * count) for count in [3, 70]] + [b'{"setting":1}']
+    for contents in others:
+        log.write_bytes(contents)
+        run = run_demo()
+        assert run.returncode == 1 and "the fill log isn't a fill" in run.stderr, (run, contents)
+        assert log.read_bytes() == contents, contents[:20]
