@@ -28,7 +28,8 @@ pub DiskFiles is Files {
 
   fn append(self, log: Path, fill: Fill) -> Files.append {
     claim before io.open_appender(opened, _, _, _) { opened == log }
-    claim if result is :done { add_entry(fill: fill) returned _ }
+    claim add_entry.calls.size <= 1
+    claim (result is :done) == add_entry(fill: fill) returned _
     claim never uses files except [io.open_appender, add_entry]
 
     {
@@ -54,9 +55,10 @@ fn add_entry(edit turn: io.Appender, fill: Fill) fails DamagedLog | io.Error {
     if succeeds and found.size == old turn.size { turn.contents(found) == found + turn.added }
   }
 
-  claim if succeeds {
-    turn.added.ends_with(entries.line_for(fill)) and turn.synced_size == turn.size
-  }
+  // Nothing comes before the entry but what ends a line that was left open.
+  claim if succeeds { entries.is_one_entry(turn.added, entries.line_for(fill)) }
+  claim if succeeds { turn.synced_size == turn.size }
+  claim if fails DamagedLog(_) { turn.added.is_empty() }
 
   turn.add(entries.lead_in(read_ends(turn.file, turn.size)))
 

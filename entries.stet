@@ -53,6 +53,7 @@ fn fill_in(line: [u8]) -> Fill? {
 
 pub fn line_for(fill: Fill) -> Text {
   claim result.bytes == json.encode(fill).bytes + ['\n']
+  claim result.bytes.find('\n') == result.size - 1
 
   json.encode(fill) + "\n"
 }
@@ -62,6 +63,8 @@ pub fn line_for(fill: Fill) -> Text {
 //
 // It fails if that doesn't look like a fill log, so that a wrong path can't spoil another file.
 pub fn lead_in(log: [u8]) -> Text fails DamagedLog {
+  claim if succeeds { result is "" | "\n" | "\{unfinished}\n" }
+
   if not ends_torn(log) {
     return if log.is_empty() or log.ends_with("\n") { "" } else { "\n" }
   }
@@ -134,4 +137,10 @@ pub fn fills_of(serial: Str, log: [u8]) -> List<Fill> fails DamagedLog {
   }
 
   fills
+}
+
+// The format again, for claims.
+
+pub spec fn is_one_entry(added: [u8], line: [u8]) -> Bool {
+  added == line or added == "\n".bytes + line or added == "\{unfinished}\n".bytes + line
 }
