@@ -20,6 +20,11 @@ pub DiskFiles is Files {
   // This takes no lock. A line that's still being written reads as unfinished, and is skipped.
   fn read_log(self, log: Path) -> Files.read_log {
     claim never uses files except [files.read]
+    claim before io.read(path, _) { path == log }
+    claim if result is :ok(contents) {
+      io.read returned contents
+        or (contents.is_empty() and io.read failed io.Error { reason: :missing, .. })
+    }
 
     :ok(io.read(log) catch e {
       return if e.reason is :missing { :ok([]) } else { :failed(e) }

@@ -26,6 +26,9 @@ type Line = entry(Fill) | blank | torn_entry | marked_entry | torn_mark | mark |
 // `line` has no newline, and `is_ended` says whether one follows it. A whole entry counts even
 // without that, since an editor may have dropped it.
 fn classify(line: [u8], is_ended: Bool) -> Line {
+  claim if result is :entry(fill) { fill_in(line) == fill } else { fill_in(line) is none }
+  claim (result is :torn_entry | :torn_mark | :damaged) == is_bad(line)
+
   if fill_in(line) is some(fill) { return :entry(fill) }
 
   content = line.trim()
@@ -111,12 +114,21 @@ pub fn is_enough(ending: [u8]) -> Bool {
 // Returns one cylinder's fills, in the order that they were logged.
 pub fn fills_of(serial: Str, log: [u8]) -> List<Fill> fails DamagedLog {
   claim if succeeds {
-    every fill in result { fill.serial == serial }
+    result == fills_in(log).filter(fill => fill.serial == serial)
   }
+
+  claim if fails damage { points_at_bad_line(damage, log) }
 
   var fills = List<Fill>(), line_number = 0, unread = log.size
   var unmarked_tear: Int? = none
+  spec lines = log.parts('\n')
   for line in log.split('\n') {
+    invariant 0 <= line_number <= lines.size and _rest.remaining() == lines[line_number..]
+    invariant fills == lines[..line_number]
+      .filter_map(each => fill_in(each))
+      .filter(fill => fill.serial == serial)
+    invariant if unmarked_tear is some(number) { points_at_bad_line(:at_line(number), log) }
+
     line_number += 1
     unread -= line.size + 1
     kind = classify(line, is_ended: unread >= 0)
@@ -143,4 +155,17 @@ pub fn fills_of(serial: Str, log: [u8]) -> List<Fill> fails DamagedLog {
 
 pub spec fn is_one_entry(added: [u8], line: [u8]) -> Bool {
   added == line or added == "\n".bytes + line or added == "\{unfinished}\n".bytes + line
+}
+
+// Every fill that has a line in the log, in order.
+pub spec fn fills_in(log: [u8]) -> [Fill] { log.parts('\n').filter_map(line => fill_in(line)) }
+
+// A line that isn't a fill, isn't blank and hasn't been marked.
+spec fn is_bad(line: [u8]) -> Bool {
+  fill_in(line) is none and not line.trim().is_empty() and not line.trim().ends_with(`{unfinished}`)
+}
+
+pub spec fn points_at_bad_line(damage: DamagedLog, log: [u8]) -> Bool {
+  lines = log.parts('\n')
+  damage is :at_line(number) and 1 <= number <= lines.size and is_bad(lines[number - 1])
 }

@@ -79,6 +79,22 @@ pub fn Shop.record(self, fill: Fill) fails Refusal | BadRegister | DamagedLog | 
 // register.
 pub fn Shop.fills_of(self, serial: Str) -> List<Fill> fails DamagedLog | io.Error
     uses Files.read_log {
+  claim before Files.read_log(path) { path == @log }
+  claim Files.read_log.calls.size == 1
+  claim if succeeds {
+    any Files.read_log returned answer {
+      answer is :ok(log) and result == entries.fills_in(log).filter(fill => fill.serial == serial)
+    }
+  }
+
+  // A log that can be read, and has no bad line, is always listed.
+  claim if fails io.Error(_) { (Files.read_log never returned :ok(_)) }
+  claim if fails DamagedLog(damage) {
+    any Files.read_log returned answer {
+      answer is :ok(log) and entries.points_at_bad_line(damage, log)
+    }
+  }
+
   match Files.read_log(@log) {
     :ok(contents) => entries.fills_of(serial, contents)
     :failed(error) => fail error
