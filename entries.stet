@@ -28,19 +28,22 @@ type Line = entry(Fill) | blank | torn_entry | marked_entry | torn_mark | mark |
 fn classify(line: [u8], is_ended: Bool) -> Line {
   claim if result is :entry(fill) { fill_in(line) == fill } else { fill_in(line) is none }
   claim (result is :torn_entry | :torn_mark | :damaged) == is_bad(line)
+  claim if result is :torn_entry | :torn_mark { tears.hides_little(line.trim()) }
+  claim if result is :blank | :torn_mark | :mark { is_only_marks(line) }
+  claim if result is :mark { is_marked(line) }
 
   if fill_in(line) is some(fill) { return :entry(fill) }
 
   content = line.trim()
   if content.is_empty() { return :blank }
 
-  is_only_marks = tears.is_only_marks(content)
+  has_no_entry = tears.is_only_marks(content)
   if content.ends_with(unfinished_mark) {
-    return if is_only_marks { :mark } else { :marked_entry }
+    return if has_no_entry { :mark } else { :marked_entry }
   }
 
   if not tears.is_torn(content, is_ended) { return :damaged }
-  if is_only_marks { :torn_mark } else { :torn_entry }
+  if has_no_entry { :torn_mark } else { :torn_entry }
 }
 
 // A writer puts back an entry's missing newline, and each power cut may turn that into a zero. The
@@ -117,6 +120,7 @@ pub fn fills_of(serial: Str, log: [u8]) -> List<Fill> fails DamagedLog {
     result == fills_in(log).filter(fill => fill.serial == serial)
   }
 
+  claim if succeeds { skips_only_tears(log.parts('\n')) }
   claim if fails damage { points_at_bad_line(damage, log) }
 
   var fills = List<Fill>(), line_number = 0, unread = log.size
@@ -128,6 +132,15 @@ pub fn fills_of(serial: Str, log: [u8]) -> List<Fill> fails DamagedLog {
       .filter_map(each => fill_in(each))
       .filter(fill => fill.serial == serial)
     invariant if unmarked_tear is some(number) { points_at_bad_line(:at_line(number), log) }
+    invariant every i in 0..line_number {
+      if is_bad(lines[i]) { tears.hides_little(lines[i].trim()) }
+    }
+
+    invariant every j in 0..line_number {
+      if follows_bad_line(lines, j) { is_only_marks(lines[j]) }
+    }
+
+    invariant if follows_bad_line(lines, line_number) { unmarked_tear is not none }
 
     line_number += 1
     unread -= line.size + 1
@@ -162,7 +175,29 @@ pub spec fn fills_in(log: [u8]) -> [Fill] { log.parts('\n').filter_map(line => f
 
 // A line that isn't a fill, isn't blank and hasn't been marked.
 spec fn is_bad(line: [u8]) -> Bool {
-  fill_in(line) is none and not line.trim().is_empty() and not line.trim().ends_with(`{unfinished}`)
+  fill_in(line) is none and not line.trim().is_empty() and not is_marked(line)
+}
+
+spec fn is_marked(line: [u8]) -> Bool { line.trim().ends_with(`{unfinished}`) }
+
+spec fn is_only_marks(line: [u8]) -> Bool {
+  fill_in(line) is none and tears.has_only_mark_bytes(line.trim())
+}
+
+// Whether a bad line comes before this position, with no mark since.
+spec fn follows_bad_line(lines: [List<u8>], at: Int) -> Bool {
+  if not (0 < at <= lines.size) { return false }
+  is_bad(lines[at - 1]) or (not is_marked(lines[at - 1]) and follows_bad_line(lines, at - 1))
+}
+
+// A bad line can't hide much, and nothing of another entry follows it before the next mark.
+pub spec fn skips_only_tears(lines: [List<u8>]) -> Bool {
+  (every line in lines {
+    if is_bad(line) { tears.hides_little(line.trim()) }
+  })
+    and every at, line in lines {
+      if follows_bad_line(lines, at) { is_only_marks(line) }
+    }
 }
 
 pub spec fn points_at_bad_line(damage: DamagedLog, log: [u8]) -> Bool {

@@ -83,7 +83,9 @@ pub fn Shop.fills_of(self, serial: Str) -> List<Fill> fails DamagedLog | io.Erro
   claim Files.read_log.calls.size == 1
   claim if succeeds {
     any Files.read_log returned answer {
-      answer is :ok(log) and result == entries.fills_in(log).filter(fill => fill.serial == serial)
+      answer is :ok(log)
+        and result == entries.fills_in(log).filter(fill => fill.serial == serial)
+        and entries.skips_only_tears(log.parts('\n'))
     }
   }
 

@@ -22,6 +22,8 @@ const block_size = 4096
 
 // `content` is a line without the spaces around it, and `is_ended` says whether it had a newline.
 pub fn is_torn(content: [u8], is_ended: Bool) -> Bool {
+  claim if result { hides_little(content) }
+
   zero_count = content.count(byte => byte == 0)
 
   // The newline is written last, so a line that has it is whole unless some of it was lost.
@@ -36,12 +38,20 @@ pub fn is_torn(content: [u8], is_ended: Bool) -> Bool {
 }
 
 // Whether the line has nothing of an entry in it.
-pub fn is_only_marks(content: [u8]) -> Bool { without_marks(content).is_empty() }
+pub fn is_only_marks(content: [u8]) -> Bool {
+  claim if result { has_only_mark_bytes(content) }
+
+  without_marks(content).is_empty()
+}
 
 // Removes the zeros, marks and pieces of marks from the end of a line.
 fn without_marks(content: [u8]) -> [u8] {
+  claim result.size <= content.size and has_only_mark_bytes(content[result.size..])
+
   var rest = content
   while ends_in_mark(rest) {
+    invariant rest.size <= content.size and rest == content[..rest.size]
+    invariant every at in rest.size..content.size { is_mark_byte(content[at]) }
     decreases rest.size
 
     rest = rest[..rest.size - 1]
@@ -51,6 +61,8 @@ fn without_marks(content: [u8]) -> [u8] {
 }
 
 fn ends_in_mark(bytes: [u8]) -> Bool {
+  claim if result { bytes.size > 0 and is_mark_byte(bytes[bytes.size - 1]) }
+
   match bytes.last_items(2) {
     [0 | '{'] | [_, 0 | '{'] => true
     [0, last] => unfinished_mark.bytes.has(last)
@@ -91,3 +103,18 @@ fn has_only_whole_sectors_lost(entry: [u8]) -> Bool {
     .chunks_by(byte => byte == 0)
     .all(run => not run.has(0) or run.size >= sector_size)
 }
+
+// The limits again, for claims.
+
+// No entry starts partway through the line, and it has neither binary data nor a block of zeros.
+pub spec fn hides_little(content: [u8]) -> Bool {
+  (content.size == 0 or not content[1..].contains(`{"date":"`))
+    and (every byte in content { byte == 0 or byte >= ' ' })
+    and content.count_of(0) < 4096
+}
+
+pub spec fn has_only_mark_bytes(content: [u8]) -> Bool {
+  every byte in content { is_mark_byte(byte) }
+}
+
+spec fn is_mark_byte(byte: u8) -> Bool { byte == 0 or `{unfinished}`.bytes.has(byte) }
