@@ -55,7 +55,7 @@ fn add_entry(edit turn: io.Appender, fill: Fill) fails DamagedLog | io.Error {
   proved require turn.added.is_empty()
 
   // Every byte that the log had stays where it was, and the entry comes after them.
-  claim never uses files except [files.read, io.Appender.add, io.Appender.sync]
+  claim never uses files except [io.File.read_exact, io.Appender.add, io.Appender.sync]
   claim every found: List<u8> {
     if succeeds and found.size == old turn.size { turn.contents(found) == found + turn.added }
   }
@@ -65,19 +65,53 @@ fn add_entry(edit turn: io.Appender, fill: Fill) fails DamagedLog | io.Error {
   claim if succeeds { turn.synced_size == turn.size }
   claim if fails DamagedLog(_) { turn.added.is_empty() }
 
-  turn.add(entries.lead_in(read_ends(turn.file, turn.size)))
+  // So the log then reads as the fills that it had, in their order, and then this one. All of the
+  // reading is done before the first write.
+  claim before io.File.read_exact(_, _, _) { io.Appender.add never called }
+  claim every found: List<u8> {
+    if succeeds and found.size == old turn.size and io.holds(turn.file.name, found) {
+      entries.fills_in(turn.contents(found)) == entries.fills_in(found) + [fill]
+    }
+  }
+
+  lead_in = entries.lead_in(read_ends(turn.file, turn.size))
+  line = entries.line_for(fill)
+  prove every found: List<u8> {
+    if entries.closes(lead_in, entries.last_line(found)) {
+      entries.fills_in(found + lead_in.bytes + line.bytes) == entries.fills_in(found) + [fill]
+    }
+  } by {
+    entries.fills_add_up(found, lead_in, line)
+  }
+
+  turn.add(lead_in)
 
   // A writer that was killed may have left bytes that aren't on the disk yet. They're synced first,
   // so that a power cut can only tear the last line.
   turn.sync()
-  turn.add(entries.line_for(fill))
+  turn.add(line)
   turn.sync()
 }
 
 // Leaves out the middle of a long log, so that a fill takes no longer as the log grows.
 fn read_ends(file: io.File, size: Size) -> List<u8> fails io.Error {
+  claim every found: List<u8> {
+    if succeeds and found.size == size and io.holds(file.name, found) {
+      entries.last_line(result) == entries.last_line(found)
+    }
+  }
+
   ending = read_ending(file, size)
-  if ending.size == size { ending } else { read_start(file, size) + ending }
+  if ending.size == size { return ending }
+  start = read_start(file, size)
+  proof entries.last_line_is_in_ending(start, ending)
+  prove every found: List<u8> {
+    if found.ends_with(ending) { entries.last_line(found) == entries.last_line(ending) }
+  } by {
+    entries.last_line_is_in_ending(found[..max(found.size - ending.size, 0)], ending)
+  }
+
+  start + ending
 }
 
 // Reads at least the first line.
@@ -93,6 +127,11 @@ fn read_start(file: io.File, size: Size) -> List<u8> fails io.Error {
 }
 
 fn read_ending(file: io.File, size: Size) -> List<u8> fails io.Error {
+  claim if succeeds { result.size == size or result.has('\n') }
+  claim every found: List<u8> {
+    if succeeds and found.size == size and io.holds(file.name, found) { found.ends_with(result) }
+  }
+
   var count: Int = min(size, first_read_size)
   loop {
     decreases size - count

@@ -3,6 +3,8 @@
 // A crash can leave part of a line at the end. No byte is ever removed, so the next writer puts a
 // mark after it, which tells readers that it was never an entry.
 
+part proofs/entries
+
 import json
 import ./rules { Fill }
 import ./tears { unfinished_mark }
@@ -51,17 +53,30 @@ fn classify(line: [u8], is_ended: Bool) -> Line {
 const max_lost_newlines = 32
 
 fn fill_in(line: [u8]) -> Fill? {
+  claim if line.is_empty() or line.ends_with(`{unfinished}`) { result is none }
+  claim every fill: Fill {
+    if json.spells(line, fill) and line.ends_with(`"}`) { result == fill }
+  }
+
   content = line.trim_end()
   entry = content.trim_end_chars("\u{0}")
   if content.size - entry.size > max_lost_newlines { return none }
+
+  // No JSON ends this way. Saying so here lets a proof show that a mark never makes a fill.
+  if entry.ends_with(unfinished_mark) { return none }
   json.decode<Fill>(entry) catch _ { none }
 }
 
 pub fn line_for(fill: Fill) -> Text {
   claim result.bytes == json.encode(fill).bytes + ['\n']
   claim result.bytes.find('\n') == result.size - 1
+  claim fills_in(result) == [fill]
 
-  json.encode(fill) + "\n"
+  // The log can't be rewritten, so a line that wouldn't read back must never get into it.
+  entry = json.encode(fill)
+  if fill_in(entry) != fill { panic("an entry reads back as its fill") }
+  proof parts_join(entry, '\n', [])
+  entry + "\n"
 }
 
 // Returns what to add to the log before another entry can follow it, which is usually nothing.
@@ -69,7 +84,7 @@ pub fn line_for(fill: Fill) -> Text {
 //
 // It fails if that doesn't look like a fill log, so that a wrong path can't spoil another file.
 pub fn lead_in(log: [u8]) -> Text fails DamagedLog {
-  claim if succeeds { result is "" | "\n" | "\{unfinished}\n" }
+  claim if succeeds { closes(result, last_line(log)) }
 
   if not ends_torn(log) {
     return if log.is_empty() or log.ends_with("\n") { "" } else { "\n" }
@@ -84,9 +99,13 @@ pub fn lead_in(log: [u8]) -> Text fails DamagedLog {
 // Many kinds of file end in a few zeros, so a line that looks torn isn't enough. It has to follow
 // an entry, a mark or the start of the file.
 fn ends_torn(log: [u8]) -> Bool fails DamagedLog {
+  claim if succeeds and result { fill_of(last_line(log)) is none }
+
   var is_torn = false, has_torn_entry = false
   lines = log.split('\n').list()
   for index, line in reverse lines {
+    invariant if is_torn or index < lines.size { fill_of(last_line(log)) is none }
+
     match classify(line, is_ended: index < lines.size - 1) {
       :entry(_) | :marked_entry | :mark => break
       :blank => {}
@@ -101,6 +120,8 @@ fn ends_torn(log: [u8]) -> Bool fails DamagedLog {
 
 // Whether this much of the end of a log has all the lines that `ends_torn` would look at.
 pub fn is_enough(ending: [u8]) -> Bool {
+  claim if result { ending.has('\n') }
+
   lines = ending.split('\n').list()
 
   // The first line may have lost its start.
@@ -129,7 +150,7 @@ pub fn fills_of(serial: Str, log: [u8]) -> List<Fill> fails DamagedLog {
   for line in log.split('\n') {
     invariant 0 <= line_number <= lines.size and _rest.remaining() == lines[line_number..]
     invariant fills == lines[..line_number]
-      .filter_map(each => fill_in(each))
+      .filter_map(each => fill_of(each))
       .filter(fill => fill.serial == serial)
     invariant if unmarked_tear is some(number) { points_at_bad_line(:at_line(number), log) }
     invariant every i in 0..line_number {
@@ -170,18 +191,23 @@ pub spec fn is_one_entry(added: [u8], line: [u8]) -> Bool {
   added == line or added == "\n".bytes + line or added == "\{unfinished}\n".bytes + line
 }
 
+// A proof's lists have no size limit, and code's do.
+spec fn fill_of(line: [u8]) -> Fill? {
+  if line.size <= Size.max_items() { fill_in(line) } else { none }
+}
+
 // Every fill that has a line in the log, in order.
-pub spec fn fills_in(log: [u8]) -> [Fill] { log.parts('\n').filter_map(line => fill_in(line)) }
+pub spec fn fills_in(log: [u8]) -> [Fill] { log.parts('\n').filter_map(line => fill_of(line)) }
 
 // A line that isn't a fill, isn't blank and hasn't been marked.
 spec fn is_bad(line: [u8]) -> Bool {
-  fill_in(line) is none and not line.trim().is_empty() and not is_marked(line)
+  fill_of(line) is none and not line.trim().is_empty() and not is_marked(line)
 }
 
 spec fn is_marked(line: [u8]) -> Bool { line.trim().ends_with(`{unfinished}`) }
 
 spec fn is_only_marks(line: [u8]) -> Bool {
-  fill_in(line) is none and tears.has_only_mark_bytes(line.trim())
+  fill_of(line) is none and tears.has_only_mark_bytes(line.trim())
 }
 
 // Whether a bad line comes before this position, with no mark since.
@@ -203,4 +229,14 @@ pub spec fn skips_only_tears(lines: [List<u8>]) -> Bool {
 pub spec fn points_at_bad_line(damage: DamagedLog, log: [u8]) -> Bool {
   lines = log.parts('\n')
   damage is :at_line(number) and 1 <= number <= lines.size and is_bad(lines[number - 1])
+}
+
+// What follows the last newline.
+pub spec fn last_line(log: [u8]) -> [u8] { log.parts('\n')[log.parts('\n').size - 1] }
+
+// Whether adding this to a last line ends it, and doesn't mark a fill.
+pub spec fn closes(lead_in: [u8], line: [u8]) -> Bool {
+  (lead_in.is_empty() and line.is_empty())
+    or lead_in == "\n".bytes
+    or (lead_in == "\{unfinished}\n".bytes and fill_of(line) is none)
 }

@@ -1,0 +1,60 @@
+// Lemmas about how a log splits into lines.
+
+part of entries
+
+pub proof fn last_line_is_in_ending(before: [u8], ending: [u8]) {
+  require ending.has('\n')
+  claim last_line(before + ending) == last_line(ending)
+
+  at = ending.find_or_end('\n')
+  prove ending == ending[..at] + ['\n'] + ending[at + 1..]
+  parts_join(ending[..at], '\n', ending[at + 1..])
+  parts_join(before + ending[..at], '\n', ending[at + 1..])
+  prove before + ending == before + ending[..at] + ['\n'] + ending[at + 1..]
+}
+
+proof fn fills_join(before: [u8], after: [u8]) {
+  claim fills_in(before + ['\n'] + after) == fills_in(before) + fills_in(after)
+
+  parts_join(before, '\n', after)
+}
+
+proof fn mark_changes_no_fill(log: [u8]) {
+  require fill_of(last_line(log)) is none
+  claim fills_in(log + `{unfinished}`.bytes) == fills_in(log)
+
+  mark = `{unfinished}`.bytes
+  if log.find_last('\n') is some(at) {
+    line = log[at + 1..]
+    prove log == log[..at] + ['\n'] + line
+    prove log + mark == log[..at] + ['\n'] + (line + mark)
+    parts_join(log[..at], '\n', line)
+    parts_one(line + mark, '\n')
+    fills_join(log[..at], line)
+    fills_join(log[..at], line + mark)
+  } else {
+    parts_one(log, '\n')
+    parts_one(log + mark, '\n')
+  }
+}
+
+// Once its last line is closed, a log keeps its fills whatever is added.
+pub proof fn fills_add_up(log: [u8], lead_in: [u8], added: [u8]) {
+  require closes(lead_in, last_line(log))
+  claim fills_in(log + lead_in + added) == fills_in(log) + fills_in(added)
+
+  if lead_in.size > 1 {
+    mark_changes_no_fill(log)
+    fills_join(log + `{unfinished}`.bytes, added)
+    prove log + lead_in + added == log + `{unfinished}`.bytes + ['\n'] + added
+  } else if lead_in.size == 1 {
+    fills_join(log, added)
+  } else if log.find_last('\n') is some(at) {
+    prove log == log[..at] + ['\n'] + log[at + 1..]
+    parts_join(log[..at], '\n', log[at + 1..])
+    fills_join(log[..at], [])
+    fills_join(log[..at], added)
+  } else {
+    parts_one(log, '\n')
+  }
+}
