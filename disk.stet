@@ -13,6 +13,8 @@ pub data DiskFiles {}
 pub DiskFiles is Files {
   fn read_register(self, register: Path) -> Files.read_register {
     claim never uses files except [files.read]
+    claim before io.read_text(path, _) { path == register }
+    claim if result is :ok(text) { io.read_text returned text }
 
     :ok(io.read_text(register) catch e { return :failed(e) })
   }

@@ -52,8 +52,15 @@ pub fn Shop.record(self, fill: Fill) fails Refusal | BadRegister | DamagedLog | 
       }
   }
 
+  claim before Files.read_register(path) { path == @register }
   claim Files.append.calls.size <= 1
-  claim if succeeds { Files.append returned :done }
+  claim succeeds == Files.append returned :done
+
+  // A fill that the register allows always reaches the log.
+  claim after Shop.cylinders returned cylinders {
+    Files.append called
+      or every cylinder in cylinders { not rules.allows(cylinder, fill, @test_years) }
+  }
 
   // A refusal writes nothing, and is never given for a fill that the register allows.
   claim if fails Refusal(_) or fails BadRegister(_) { Files.append never called }
@@ -110,6 +117,8 @@ pub fn Shop.fills_of(self, serial: Str) -> List<Fill> fails DamagedLog | io.Erro
 // plan ahead, pass a day in the future.
 pub fn Shop.due_for_test(self, day: Date) -> List<Cylinder> fails BadRegister | io.Error
     uses Files.read_register {
+  claim before Files.read_register(path) { path == @register }
+  claim succeeds == Shop.cylinders returned _
   claim if succeeds {
     any Shop.cylinders returned cylinders { rules.lists_due(result, cylinders, day, @test_years) }
   }
@@ -122,6 +131,11 @@ pub fn Shop.cylinders(self) -> List<Cylinder> fails BadRegister | io.Error
     uses Files.read_register {
   claim before Files.read_register(path) { path == @register }
   claim if succeeds { rules.has_unique_serials(result) }
+  claim if succeeds {
+    any Files.read_register returned answer {
+      answer is :ok(text) and register_file.parse(text) returned result
+    }
+  }
 
   match Files.read_register(@register) {
     :ok(text) => register_file.parse(text)

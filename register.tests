@@ -23,6 +23,28 @@ test "a register may come from a spreadsheet, with columns of its own" {
     == [Cylinder { serial: "AL-1", working_pressure: 207, last_test: day("2024-03-15") }]
 }
 
+test "any cylinders are read back, with none changed or left out" (cylinders: List<Cylinder>) {
+  var text = "last_test,serial,working_pressure\n", expected = List<Cylinder>()
+  for number, cylinder in cylinders {
+    serial = "{number}:{cylinder.serial}:"  // It's unique, and has no spaces around it.
+    quoted = `"` + serial.replace(`"`, `""`) + `"`
+    text.add("{cylinder.last_test},{quoted},{cylinder.working_pressure}\n")
+    expected.push(Cylinder { ..cylinder, serial })
+  }
+
+  expect parse(text) == expected
+}
+
+test "two columns of test dates are refused, since either might be the old one" {
+  names = "serial,working_pressure,last_test," + each("last_test", " Last_Test")
+  expect parse("{names}\nA,207,2024-01-01,2019-01-01") fails BadRegister { line_number: 1, .. }
+}
+
+test "a row with only some of its cells isn't skipped as empty" {
+  row = each("A,,", ",207,", ",,2024-01-01", "A,,2024-01-01")
+  expect parse(header + row) fails BadRegister { line_number: 2, .. }
+}
+
 test "a serial may be listed only once" {
   expect parse(
     "{header}A,207,2019-01-01\nB,207,2024-01-01\n A,207,2024-01-01\n"

@@ -100,10 +100,19 @@ pub fn refusal(fill: Fill, register: [Cylinder], test_years: TestYears) -> Refus
 // Returns the cylinders that can't be filled on `day` because of their test, oldest test first.
 pub fn due_for_test(register: [Cylinder], day: Date, test_years: TestYears) -> List<Cylinder> {
   claim lists_due(result, register, day, test_years)
+  claim every cylinder in result { result.count_of(cylinder) == register.count_of(cylinder) }
+  claim every i in 1..result.size { result[i - 1].last_test <= result[i].last_test }
 
   register
     .filter(cylinder => cylinder.test_refusal(day, test_years) is not none)
     .sorted_by(cylinder => cylinder.last_test)
+}
+
+// Nobody is turned away over a test that the shop wasn't told to book.
+pub proof fn refused_for_test_is_due(fill: Fill, register: [Cylinder], test_years: TestYears) {
+  claim if refusal(fill, register, test_years) is some(:test_expired(_) | :tested_after_fill(_)) {
+    any due in due_for_test(register, fill.date, test_years) { due.serial == fill.serial }
+  }
 }
 
 // The rules again, for claims. They share no arithmetic with the code that they judge.
