@@ -106,7 +106,6 @@ fn read_ends(file: io.File, size: Size) -> List<u8> fails io.Error {
   ending = read_ending(file, size)
   if ending.size == size { return ending }
   start = read_start(file, size)
-  proof entries.last_line_is_in_ending(start, ending)
   prove every found: List<u8> {
     if found.ends_with(ending) { entries.last_line(found) == entries.last_line(ending) }
   } by {

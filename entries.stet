@@ -75,7 +75,6 @@ pub fn line_for(fill: Fill) -> Text {
   // The log can't be rewritten, so a line that wouldn't read back must never get into it.
   entry = json.encode(fill)
   if fill_in(entry) != fill { panic("an entry reads back as its fill") }
-  proof parts_join(entry, '\n', [])
   entry + "\n"
 }
 
@@ -152,7 +151,6 @@ pub fn fills_of(serial: Str, log: [u8]) -> List<Fill> fails DamagedLog {
     invariant fills == lines[..line_number]
       .filter_map(each => fill_of(each))
       .filter(fill => fill.serial == serial)
-    invariant if unmarked_tear is some(number) { points_at_bad_line(:at_line(number), log) }
     invariant every i in 0..line_number {
       if is_bad(lines[i]) { tears.hides_little(lines[i].trim()) }
     }

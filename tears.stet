@@ -50,8 +50,6 @@ fn without_marks(content: [u8]) -> [u8] {
 
   var rest = content
   while ends_in_mark(rest) {
-    invariant rest.size <= content.size and rest == content[..rest.size]
-    invariant every at in rest.size..content.size { is_mark_byte(content[at]) }
     decreases rest.size
 
     rest = rest[..rest.size - 1]

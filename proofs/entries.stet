@@ -7,16 +7,11 @@ pub proof fn last_line_is_in_ending(before: [u8], ending: [u8]) {
   claim last_line(before + ending) == last_line(ending)
 
   at = ending.find_or_end('\n')
-  prove ending == ending[..at] + ['\n'] + ending[at + 1..]
-  parts_join(ending[..at], '\n', ending[at + 1..])
   parts_join(before + ending[..at], '\n', ending[at + 1..])
-  prove before + ending == before + ending[..at] + ['\n'] + ending[at + 1..]
 }
 
 proof fn fills_join(before: [u8], after: [u8]) {
   claim fills_in(before + ['\n'] + after) == fills_in(before) + fills_in(after)
-
-  parts_join(before, '\n', after)
 }
 
 proof fn mark_changes_no_fill(log: [u8]) {
@@ -45,14 +40,10 @@ pub proof fn fills_add_up(log: [u8], lead_in: [u8], added: [u8]) {
 
   if lead_in.size > 1 {
     mark_changes_no_fill(log)
-    fills_join(log + `{unfinished}`.bytes, added)
-    prove log + lead_in + added == log + `{unfinished}`.bytes + ['\n'] + added
   } else if lead_in.size == 1 {
     fills_join(log, added)
   } else if log.find_last('\n') is some(at) {
     prove log == log[..at] + ['\n'] + log[at + 1..]
-    parts_join(log[..at], '\n', log[at + 1..])
-    fills_join(log[..at], [])
     fills_join(log[..at], added)
   } else {
     parts_one(log, '\n')
