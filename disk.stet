@@ -23,6 +23,7 @@ pub DiskFiles is Files {
   fn read_log(self, log: Path) -> Files.read_log {
     claim never uses files except [files.read]
     claim before io.read(path, _) { path == log }
+    claim if io.read returned _ { result is :ok(_) }
     claim if result is :ok(contents) {
       io.read returned contents
         or (contents.is_empty() and io.read failed io.Error { reason: :missing, .. })
