@@ -71,3 +71,12 @@ test "after any attempts, the log has just the safe ones" (attempts: List<Attemp
 
   expect shop().fills_of("AL-1001") == accepted
 }
+
+test "ditto marks don't give an expired cylinder the next one's test" {
+  Files.register = "serial,owner,working_pressure,last_test\n"
+    + "ST-2002,Shop,232,2019-06-01\n"
+    + "AL-1001,\",207,2019-03-15\n"
+    + "AL-1002,\",232,2025-01-01\n"
+  expect shop().record(good_fill()) fails BadRegister { line_number: 3, .. }
+  expect Files.log == ""
+}
