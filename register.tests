@@ -1,3 +1,4 @@
+import time
 import ./rules { day }
 
 const header = "serial,working_pressure,last_test\n"
@@ -33,6 +34,61 @@ test "any cylinders are read back, with none changed or left out" (cylinders: Li
   }
 
   expect parse(text) == expected
+}
+
+type TypedNote = plain | ditto | opened | inches | quoted
+type NoteColumn = Int where 0 <= it <= 3
+data TypedRow { note: TypedNote, working_pressure: rules.Pressure, last_test: time.Date }
+
+table typed(note: TypedNote) -> Str {
+  :plain  => "Shop"
+  :ditto  => `"`
+  :opened => `"Big Blue`
+  :inches => `7"`
+  :quoted => `"Ng, Bo"`
+}
+
+fn row_with_note(take cells: List<Text>, column: NoteColumn, note: Str) -> Text {
+  cells.insert(column, note)
+  cells.join(",") + "\n"
+}
+
+fn header_with_note(column: NoteColumn, name: Str = "note") -> Text {
+  row_with_note(["serial", "working_pressure", "last_test"], column, name)
+}
+
+test "whatever quotes are typed, each line is its own cylinder or the register is refused" (
+  heading: TypedNote,
+  rows: List<TypedRow>,
+  column: NoteColumn,
+) {
+  var text = header_with_note(column, typed(heading)), expected = List<Cylinder>()
+  for number, TypedRow { note, working_pressure, last_test } in rows {
+    text.add(row_with_note(["A{number}", "{working_pressure}", "{last_test}"], column, typed(note)))
+    expected.push(Cylinder { serial: "A{number}", working_pressure, last_test })
+  }
+
+  cylinders = parse(text) catch _ {
+    notes = rows.map(row => row.note) + [heading]
+    expect notes.any(note => note is :ditto | :opened | :inches)
+    return
+  }
+
+  expect cylinders == expected
+}
+
+test "a note may have several lines, with commas and dates in them" {
+  column = each(0..=3)
+  note = each(
+    "New valve\nO2 clean",
+    "New valve, 2023-01-05\r\n2024-02-01, O2 clean",
+    "Bo Ng\nHigh Street, Looe, Cornwall, UK",
+    "\n",
+  )
+
+  row = row_with_note(["A", "207", "2024-03-15"], column, `"` + note + `"`)
+  expect parse(header_with_note(column) + row)
+    == [Cylinder { serial: "A", working_pressure: 207, last_test: day("2024-03-15") }]
 }
 
 test "two columns of test dates are refused, since either might be the old one" {
