@@ -21,6 +21,7 @@
 - Two identical fills are two entries.
 - The register is read afresh for each call. One bad row, or a serial that's listed twice, fails every call that reads it until it's mended.
 - The register's column names may be in any case. Spaces around its cells are ignored, and so are empty rows.
+- A quoted cell may have several lines. But if they fit the register's columns and hold what could be a test date or a pressure, as when two rows have a ditto mark (`"`), the row is bad.
 - A missing register is an error, but a missing log has no fills. The log's folder has to exist.
 - A cylinder's fills are still listed after it has left the register.
 - A damaged line anywhere in the log fails every listing. It stops new fills only if no entry or mark comes after it, or if it's the first line and the log ends torn. That also keeps a wrong path from spoiling a file such as the register or a spreadsheet.

@@ -1,6 +1,7 @@
 // Reads the cylinder register, a CSV file that the shop keeps by hand.
 
 import csv
+import time { Date }
 import ./rules { Cylinder, has_unique_serials }
 
 pub data BadRegister { line_number: Int, problem: Text }
@@ -30,6 +31,7 @@ fn read_rows(text: Str) -> List<Cylinder> {
   claim if succeeds { has_unique_serials(result) }
 
   var reader = csv.named_reader(text, ',')
+  refuse_joined_rows(reader.names, reader)
   reader.rename_columns(name => name.trim().lower_ascii())
   if csv.column_names<Cylinder>().first_where(name => not reader.names.has(name)) is some(name) {
     fail BadRegister { line_number: 1, problem: "the column {name} is missing" }
@@ -40,6 +42,7 @@ fn read_rows(text: Str) -> List<Cylinder> {
     invariant every cylinder in cylinders { serials.has(cylinder.serial) }
 
     if reader.row.all(cell => cell.is_blank()) { continue }
+    refuse_joined_rows(reader.row, reader)
     cylinder = reader.decode<Cylinder>(csv.RecordOptions { trim_cells: true })
 
     // Two rows could disagree about the test date, and either might be the wrong one.
@@ -53,3 +56,26 @@ fn read_rows(text: Str) -> List<Cylinder> {
 
   cylinders
 }
+
+// CSV takes all that's between two quotes for one cell, even if they were meant as ditto marks. If
+// they're in the same column, the rows from one to the other pass for a single row, in which a
+// cylinder may have another's test. A note that really has several lines doesn't fit the columns.
+fn refuse_joined_rows(row: [Text], reader: csv.Reader) fails BadRegister {
+  for column, cell in row {
+    (first_line, rest) = cell.cut('\n')
+    if rest is none { continue }
+
+    opening = first_line.split(',').list()
+    closing = (cell.cut_last('\n').1 else panic("the cell has a newline")).split(',').list()
+    if opening.size != row.size - column or closing.size != column + 1 { continue }
+
+    // The hidden row may have no date, so its pressure counts too. But a serial can hold numbers.
+    pieces = opening + closing
+    if pieces.any(piece => Date.read(piece.trim()) is not none)
+        or (reader.names[column] != "serial" and pieces.any(piece => is_number(piece))) {
+      fail BadRegister { line_number: reader.line, problem: "a quote joins this row to the next" }
+    }
+  }
+}
+
+fn is_number(text: Str) -> Bool { text.trim().to_int() is not none }

@@ -91,6 +91,16 @@ test "a note may have several lines, with commas and dates in them" {
     == [Cylinder { serial: "A", working_pressure: 207, last_test: day("2024-03-15") }]
 }
 
+test "ditto marks don't give a test to a cylinder that has none" {
+  expect problem_with(header_with_note(1) + "A,\",207,\nB,\",232,2025-01-01\n")
+    == "2: a quote joins this row to the next"
+}
+
+test "a quoted serial isn't taken for two rows just because of its commas" {
+  text = "last_test,serial,working_pressure\n2024-03-15,\"0:,3\n,:\",207"
+  expect parse(text).map(cylinder => cylinder.serial) == ["0:,3\n,:"]
+}
+
 test "two columns of test dates are refused, since either might be the old one" {
   names = "serial,working_pressure,last_test," + each("last_test", " Last_Test")
   expect parse("{names}\nA,207,2024-01-01,2019-01-01") fails BadRegister { line_number: 1, .. }
