@@ -32,11 +32,14 @@ pub port Files {
   read_log(log: Path) reads log within forever -> ok(List<u8>) | failed(io.Error)
 
   // Creates the log if it's missing. The entry is on the disk once this answers `done`.
-  append(log: Path, fill: Fill) writes log, keeps within forever
+  internal append(log: Path, fill: Fill) writes log, keeps within forever
     -> done | damaged(DamagedLog) | failed(io.Error)
 }
 
 default Files = disk.DiskFiles {}
+
+// `append` logs whatever it's given. Importers can't call it, and here only `record` does.
+claim never uses Files.append except [Shop.record]
 
 // Adds the fill to the log if it's safe, and otherwise fails with a Refusal.
 //

@@ -14,3 +14,10 @@ test "the demo logs one fill, and refuses two" with fills {
 
   expect fills.Files.log.lines().size == 1
 }
+
+test "an importer's test can have the log give no answer" with fills {
+  fills.Files.append.answer_next(:timed_out)
+  code = with Console = FakeStdout.new(), Log = FakeLog.new() { main() }
+  expect code == 1
+  expect fills.Files.log == ""
+}
