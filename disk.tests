@@ -126,6 +126,14 @@ test "a missing log has no fills, but one that can't be read is an error" {
   expect fillers() fails io.Error { reason: :denied, .. }
 }
 
+test "a log whose folder has gone isn't listed as having no fills" {
+  io.make_folders("usb")
+  on_drive = Shop { ..shop(), log: "usb/fills.jsonl" }
+  on_drive.record(good_fill())
+  io.rename("usb", "unplugged")
+  expect on_drive.fills_of("AL-1001") fails io.Error { reason: :missing, .. }
+}
+
 fn serials_due(date: Str, test_years: fills.TestYears = 5) -> List<Text> {
   Shop { ..shop(), test_years }.due_for_test(day(date)).map(cylinder => cylinder.serial)
 }
