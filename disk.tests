@@ -1,4 +1,5 @@
 import codec
+import file_details
 import sim
 import system { FakeDisk }
 import tasks
@@ -132,6 +133,42 @@ test "a log whose folder has gone isn't listed as having no fills" {
   on_drive.record(good_fill())
   io.rename("usb", "unplugged")
   expect on_drive.fills_of("AL-1001") fails io.Error { reason: :missing, .. }
+}
+
+// Each of these leads to usb/shop/fills.jsonl.
+fn any_route_to_log() -> Path {
+  name = "fills.jsonl"
+  io.make_folders("usb/shop")
+  file_details.make_symlink("usb/shop", "linked_folder")
+  file_details.make_symlink("usb/shop/fills.jsonl", "linked_log")
+  routes: List<Path> = [
+    "usb/shop/fills.jsonl",
+    "usb/shop/{name}",
+    "/here/usb/shop/fills.jsonl",
+    "linked_folder/fills.jsonl",
+    "linked_log",
+  ]
+
+  routes[each(0..routes.size)]
+}
+
+test "however the log is named, it's listed in full or not at all while a folder is away" {
+  on_drive = Shop { ..shop(), log: any_route_to_log() }
+  on_drive.record(good_fill())
+  folder: Path = if each(false, true) { "usb" } else { "usb/shop" }
+  io.rename(folder, "away")
+  expect on_drive.fills_of("AL-1001") fails io.Error { reason: :missing, .. }
+  io.rename("away", folder)
+  expect on_drive.fills_of("AL-1001") == [good_fill()]
+}
+
+test "a log that's yet to be created has no fills, unless its name is a link to nothing" {
+  unused = Shop { ..shop(), log: any_route_to_log() }
+  if unused.log.display() == "linked_log" {
+    expect unused.fills_of("AL-1001") fails io.Error { reason: :missing, .. }
+  } else {
+    expect unused.fills_of("AL-1001").is_empty()
+  }
 }
 
 fn serials_due(date: Str, test_years: fills.TestYears = 5) -> List<Text> {
