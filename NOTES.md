@@ -22,7 +22,7 @@
 - The register is read afresh for each call. One bad row, or a serial that's listed twice, fails every call that reads it until it's mended.
 - The register's column names may be in any case. Spaces around its cells are ignored, and so are empty rows.
 - A quoted cell may have several lines. But if they fit the register's columns and hold what could be a test date or a pressure, as when two rows have a ditto mark (`"`), the row is bad.
-- A missing register is an error, but a missing log has no fills. The log's folder has to exist.
+- A missing register is an error, but a missing log has no fills. The log's folder has to exist, and a listing also fails if the log's name is a link to nothing.
 - A cylinder's fills are still listed after it has left the register.
 - A damaged line anywhere in the log fails every listing. It stops new fills only if no entry or mark comes after it, or if it's the first line and the log ends torn. That also keeps a wrong path from spoiling a file such as the register or a spreadsheet.
 - A line is taken for torn only if a crash could have left it: it's the start of one entry, perhaps with whole sectors turned to NUL bytes, and then pieces of marks. Only a mark may follow it, so a second torn entry is damage.

@@ -1,6 +1,7 @@
 // The register and the log as real files.
 
 import io
+import system { Disk }
 import ./entries { DamagedLog }
 import ./fills { Files }
 import ./rules { Fill }
@@ -26,11 +27,15 @@ pub DiskFiles is Files {
     claim if io.read returned _ { result is :ok(_) }
     claim if result is :ok(contents) {
       io.read returned contents
-        or (contents.is_empty() and io.read failed io.Error { reason: :missing, .. })
+        or (contents.is_empty()
+          and io.read failed io.Error { reason: :missing, .. }
+          and is_out_of_reach(log) returned false)
     }
 
     :ok(io.read(log) catch e {
-      return if e.reason is :missing { :ok([]) } else { :failed(e) }
+      if e.reason is not :missing { return :failed(e) }
+      if (is_out_of_reach(log) catch other { return :failed(other) }) { return :failed(e) }
+      return :ok([])
     })
   }
 
@@ -51,6 +56,21 @@ pub DiskFiles is Files {
     }
 
     :done
+  }
+}
+
+// Whether a missing log may be on a drive that's away, and so have fills. That's if its folder is
+// missing too, or its name is a link.
+fn is_out_of_reach(log: Path) -> Bool fails io.Error {
+  if io.stat_no_follow(log)?.kind == :link { return true }
+
+  // Unlike a `stat` of the folder, this is allowed to a program whose limits list only the log.
+  folder_end = log.encoded().find_last('/') else return false
+  if folder_end == 0 { return false }  // The root is always there.
+  match Disk.open_above(:path(log), folder_end) {
+    :ok(_) | :failed(:denied) => false
+    :failed(:missing) => true
+    :failed(reason) => fail io.error(log, reason)
   }
 }
 

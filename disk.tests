@@ -171,6 +171,17 @@ test "a log that's yet to be created has no fills, unless its name is a link to 
   }
 }
 
+test "a new log has no fills in the root or a folder that can't be listed, but not on a bad disk" {
+  expect Shop { ..shop(), log: "/fills.jsonl" }.fills_of("AL-1001").is_empty()
+
+  on_drive = Shop { ..shop(), log: "usb/fills.jsonl" }
+  io.make_folders("usb")
+  Disk.open_above.answer_next(:failed(:denied))
+  expect on_drive.fills_of("AL-1001").is_empty()
+  Disk.open_above.answer_next(:failed(:other))
+  expect on_drive.fills_of("AL-1001") fails io.Error { reason: :other, .. }
+}
+
 fn serials_due(date: Str, test_years: fills.TestYears = 5) -> List<Text> {
   Shop { ..shop(), test_years }.due_for_test(day(date)).map(cylinder => cylinder.serial)
 }

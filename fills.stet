@@ -28,7 +28,7 @@ pub data Shop { register: Path, log: Path, test_years: TestYears = 5 }
 pub port Files {
   read_register(register: Path) reads register within forever -> ok(Text) | failed(io.Error)
 
-  // A log that's missing has no fills yet, so it reads as empty.
+  // A log that's missing from its folder has no fills yet, so it reads as empty.
   read_log(log: Path) reads log within forever -> ok(List<u8>) | failed(io.Error)
 
   // Creates the log if it's missing. The entry is on the disk once this answers `done`.
