@@ -104,6 +104,13 @@ test "a log whose lines have run together, or been wiped, is reported" {
   expect lead_in(log) fails DamagedLog.at_end
 }
 
+test "fills that a wiped sector hides aren't skipped as one torn entry" {
+  whole = line_for(good_fill()).repeat(9)
+  log = whole[..512] + zeros(512) + whole[1024..]
+  expect fillers(log) fails DamagedLog.at_line(5)
+  expect lead_in(log) fails DamagedLog.at_end
+}
+
 test "adding to any log that can be read adds just that fill" (junk: List<u8>, is_cut: Bool) {
   log = concat([line_for(good_fill()), if is_cut { `{` } else { "" }, junk])
   before = fillers(log) catch _ { return }
