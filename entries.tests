@@ -111,6 +111,15 @@ test "fills that a wiped sector hides aren't skipped as one torn entry" {
   expect lead_in(log) fails DamagedLog.at_end
 }
 
+test "wherever sectors are wiped, it's reported if more than a name follows them" {
+  line = line_for(good_fill())
+  whole = line.repeat(12)
+  wiped_size = each(512, 1024)
+  end = whole.size - `:"Ann"}`.size - 1 - each(0..2 * line.size)
+  log = whole[..end - wiped_size] + zeros(wiped_size) + whole[end..]
+  expect fillers(log) fails DamagedLog.at_line((end - wiped_size) / line.size + 1)
+}
+
 test "adding to any log that can be read adds just that fill" (junk: List<u8>, is_cut: Bool) {
   log = concat([line_for(good_fill()), if is_cut { `{` } else { "" }, junk])
   before = fillers(log) catch _ { return }

@@ -24,6 +24,22 @@ test "an entry is torn if it has lost its first bytes, its last bytes or a whole
   expect not is_torn(entry[..40] + zeros(511) + entry[551..], is_ended: true)
 }
 
+type SectorOffset = Int where 0 <= it < 512
+
+test "an entry with any name is torn, whichever of its sectors are lost" (
+  part_of_name: Text,
+  offset: SectorOffset,
+) {
+  name = (part_of_name.first_bytes(20) + `\\",":"}`).repeat(200).first_bytes(1500)
+  var entry = copy entry_by(name).bytes.first_items(4000)
+  lost_sectors = 1 + Sim.below(255)
+  for at, edit byte in entry {
+    if (lost_sectors >> ((offset + at) / 512 % 8)) & 1 == 1 { byte = 0 }
+  }
+
+  if entry.has(0) { expect is_torn(entry, is_ended: true) }
+}
+
 test "a line that has its newline and no zeros isn't torn" {
   expect not is_torn(`{"date":"20`, is_ended: true)
 }
