@@ -25,6 +25,6 @@
 - A missing register is an error, but a missing log has no fills. The log's folder has to exist, and a listing also fails if the log's name is a link to nothing.
 - A cylinder's fills are still listed after it has left the register.
 - A damaged line anywhere in the log fails every listing. It stops new fills only if no entry or mark comes after it, or if it's the first line and the log ends torn. That also keeps a wrong path from spoiling a file such as the register or a spreadsheet.
-- A line is taken for torn only if a crash could have left it: it's the start of one entry, perhaps with whole sectors turned to NUL bytes, and then pieces of marks. Only a mark may follow it, so a second torn entry is damage.
+- A line is taken for torn only if a crash could have left it: it's the start of one entry, perhaps with whole sectors turned to NUL bytes, and then pieces of marks. Nothing but the filler's name may follow a whole sector of them, so a power cut may need a mark by hand if the serial has about 400 bytes or more. Only a mark may follow it, so a second torn entry is damage.
 - A whole entry counts even if its newline is missing, or a power cut has left a NUL byte in its place.
 - A listing doesn't wait for writers, so it may show a fill that's being recorded, and that a disk error then takes back.

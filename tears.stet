@@ -34,7 +34,9 @@ pub fn is_torn(content: [u8], is_ended: Bool) -> Bool {
   if content.size > 0 and content[1..].contains(entry_start) { return false }
 
   entry = without_marks(content)
-  is_unfinished_entry(entry.cut(0).0) and has_only_whole_sectors_lost(entry)
+  is_unfinished_entry(entry.cut(0).0)
+    and has_only_whole_sectors_lost(entry)
+    and has_only_name_after_lost_sector(entry)
 }
 
 // Whether the line has nothing of an entry in it.
@@ -101,6 +103,17 @@ fn has_only_whole_sectors_lost(entry: [u8]) -> Bool {
     .chunks_by(byte => byte == 0)
     .all(run => not run.has(0) or run.size >= sector_size)
 }
+
+// A lost sector reaches well into an entry's last field. If other fields follow it, it's far
+// likelier to have been four fills than a serial of 400 letters.
+fn has_only_name_after_lost_sector(entry: [u8]) -> Bool {
+  rest = entry.cut_bytes("\u{0}".repeat(sector_size)).1 else return true
+
+  // A piece may start with a byte whose backslash was lost.
+  rest.split(0).all(piece => is_rest_of_name(piece) or is_rest_of_name(piece[1..]))
+}
+
+fn is_rest_of_name(bytes: [u8]) -> Bool { `"}`.bytes.starts_with(bytes[string_size(bytes)..]) }
 
 // The limits again, for claims.
 
