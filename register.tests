@@ -24,6 +24,12 @@ test "a register may come from a spreadsheet, with columns of its own" {
     == [Cylinder { serial: "AL-1", working_pressure: 207, last_test: day("2024-03-15") }]
 }
 
+test "a line of spaces, or a space before a quoted cell, doesn't spoil the register" {
+  row = "A,207,2024-03-15\n"
+  text = each(header + row + " \n", header + `A, 207, "2024-03-15"`)
+  expect parse(text) == parse(header + row)
+}
+
 test "any cylinders are read back, with none changed or left out" (cylinders: List<Cylinder>) {
   var text = "last_test,serial,working_pressure\n", expected = List<Cylinder>()
   for number, cylinder in cylinders {
