@@ -30,6 +30,47 @@ test "a line of spaces, or a space before a quoted cell, doesn't spoil the regis
   expect parse(text) == parse(header + row)
 }
 
+table Padding | spaces: Str {
+  bare        | ""
+  space       | " "
+  tabs        | "\t \t"
+}
+
+data CellLayout { before: Padding, is_quoted: Bool, after: Padding }
+data RowLayout { empty_rows_before: List<List<Padding>>, cells: [CellLayout; 3], has_cr: Bool }
+
+fn laid_out(cells: [Text; 3], layout: RowLayout) -> Text {
+  rows = layout.empty_rows_before.map(row => row.map(padding => padding.spaces).join(","))
+  row = List.filled_by(3, at => {
+    CellLayout { before, is_quoted, after } = layout.cells[at]
+    quote = if is_quoted { `"` } else { "" }
+    "{before.spaces}{quote}{cells[at]}{quote}{after.spaces}"
+  })
+
+  newline = if layout.has_cr { "\r\n" } else { "\n" }
+  (rows + [row.join(",")]).join(newline) + newline
+}
+
+test "spaces and empty rows change no cylinder, and no line number" (
+  heading: RowLayout,
+  rows: List<RowLayout>,
+  bad_row: RowLayout,
+) {
+  var text = laid_out(["serial", "working_pressure", "last_test"], heading), plain: Text = header
+  for number, layout in rows {
+    text.add(laid_out(["A{number}", "207", "2024-03-15"], layout))
+    plain.add("A{number},207,2024-03-15\n")
+  }
+
+  expect parse(text) == parse(plain)
+
+  text.add(laid_out(["B", "207", "never"], bad_row))
+  expect problem_with(text).starts_with("{text.count("\n")}: last_test")
+
+  no_serial = laid_out(["id", "working_pressure", "last_test"], heading)
+  expect problem_with(no_serial) == "{no_serial.count("\n")}: the column serial is missing"
+}
+
 test "any cylinders are read back, with none changed or left out" (cylinders: List<Cylinder>) {
   var text = "last_test,serial,working_pressure\n", expected = List<Cylinder>()
   for number, cylinder in cylinders {
