@@ -30,11 +30,12 @@ pub fn parse(text: Str) -> List<Cylinder> fails BadRegister {
 fn read_rows(text: Str) -> List<Cylinder> {
   claim if succeeds { has_unique_serials(result) }
 
-  var reader = csv.named_reader(text, ',')
+  strict = clear_empty_rows(csv.repair(text, ',', csv.Leniency { trim_around_quotes: true }))
+  var reader = csv.named_reader(strict, ',')
   refuse_joined_rows(reader.names, reader)
   reader.rename_columns(name => name.trim().lower_ascii())
   if csv.column_names<Cylinder>().first_where(name => not reader.names.has(name)) is some(name) {
-    fail BadRegister { line_number: 1, problem: "the column {name} is missing" }
+    fail BadRegister { line_number: reader.line, problem: "the column {name} is missing" }
   }
 
   var cylinders = List<Cylinder>(), serials = Set<Text>()
@@ -55,6 +56,18 @@ fn read_rows(text: Str) -> List<Cylinder> {
   }
 
   cylinders
+}
+
+// The reader skips a line that has nothing on it, but wants any other to have the header's width.
+fn clear_empty_rows(text: Str) -> Text {
+  var cleared = "", is_in_quotes = false
+  for line in text.split('\n') {
+    if is_in_quotes or not line.split(',').all(cell => cell.is_blank()) { cleared.add(line) }
+    cleared.add("\n")
+    if line.count(`"`) % 2 == 1 { is_in_quotes = not is_in_quotes }
+  }
+
+  cleared
 }
 
 // CSV takes all that's between two quotes for one cell, even if they were meant as ditto marks. If

@@ -83,16 +83,17 @@ test "any cylinders are read back, with none changed or left out" (cylinders: Li
   expect parse(text) == expected
 }
 
-type TypedNote = plain | ditto | opened | inches | quoted
+type TypedNote = plain | ditto | spaced_ditto | opened | inches | quoted
 type NoteColumn = Int where 0 <= it <= 3
 data TypedRow { note: TypedNote, working_pressure: rules.Pressure, last_test: time.Date }
 
 table typed(note: TypedNote) -> Str {
-  :plain  => "Shop"
-  :ditto  => `"`
-  :opened => `"Big Blue`
-  :inches => `7"`
-  :quoted => `"Ng, Bo"`
+  :plain        => "Shop"
+  :ditto        => `"`
+  :spaced_ditto => ` " `
+  :opened       => `"Big Blue`
+  :inches       => `7"`
+  :quoted       => `"Ng, Bo"`
 }
 
 fn row_with_note(take cells: List<Text>, column: NoteColumn, note: Str) -> Text {
@@ -117,7 +118,7 @@ test "whatever quotes are typed, each line is its own cylinder or the register i
 
   cylinders = parse(text) catch _ {
     notes = rows.map(row => row.note) + [heading]
-    expect notes.any(note => note is :ditto | :opened | :inches)
+    expect notes.any(note => note is :ditto | :spaced_ditto | :opened | :inches)
     return
   }
 
