@@ -15,6 +15,7 @@ pub DiskFiles is Files {
   fn read_register(self, register: Path) -> Files.read_register {
     claim never uses files except [files.read]
     claim before io.read_text(path, _) { path == register }
+    claim if io.read_text returned _ { result is :ok(_) }
     claim if result is :ok(text) { io.read_text returned text }
 
     :ok(io.read_text(register) catch e { return :failed(e) })

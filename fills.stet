@@ -123,7 +123,14 @@ pub fn Shop.due_for_test(self, day: Date) -> List<Cylinder> fails BadRegister | 
   claim before Files.read_register(path) { path == @register }
   claim succeeds == Shop.cylinders returned _
   claim if succeeds {
-    any Shop.cylinders returned cylinders { rules.lists_due(result, cylinders, day, @test_years) }
+    any Shop.cylinders returned cylinders {
+      rules.lists_due(result, cylinders, day, @test_years)
+        and every cylinder in result { result.count_of(cylinder) == cylinders.count_of(cylinder) }
+    }
+  }
+
+  claim if succeeds {
+    every i in 1..result.size { result[i - 1].last_test <= result[i].last_test }
   }
 
   rules.due_for_test(@cylinders(), day, @test_years)
@@ -139,6 +146,11 @@ pub fn Shop.cylinders(self) -> List<Cylinder> fails BadRegister | io.Error
       answer is :ok(text) and register_file.parse(text) returned result
     }
   }
+
+  // A register that can be read and parsed is always returned.
+  claim Files.read_register.calls.size == 1
+  claim if fails io.Error(_) { (Files.read_register never returned :ok(_)) }
+  claim if fails BadRegister(_) { register_file.parse failed _ }
 
   match Files.read_register(@register) {
     :ok(text) => register_file.parse(text)
