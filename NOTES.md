@@ -1,14 +1,7 @@
 # Notes
 
 ## Open questions
-- **How long does a hydrostatic test last?** SPEC.md doesn't say. It's five years unless the caller gives the shop another number, as a shop in a country with yearly tests has to. One interval covers the whole register.
-- **Is a fill over the working pressure unsafe?** SPEC.md names only the date and the oxygen. It's refused here, with no allowance for a hot fill or a "+" rating.
-- **Bar or psi?** Pressures are whole numbers with no unit, so the register and the fills have to use the same one.
-- **Paths, or handles?** SPEC.md has the caller pass paths, and Stet lets only a trusted package open a path. So importers have to mark this one `trusted`. Taking file handles would avoid that.
-- **How many NUL bytes may pass for one torn entry?** Entries have no size limit, so NUL bytes at the end of the log could be one long entry that a power cut tore, or many that a disk wiped. Fewer than 4,096 are skipped, which could hide about 30 wiped fills. More are reported as damage, so a power cut during an entry of over 4 KB may need a mark by hand.
-- **May the log be copied after a disk error?** If a writer is killed before it syncs, and the next writer's sync fails, the disk may never save that block, though later syncs succeed. A power cut can then silently lose up to 4 KB of fills that were accepted afterward. Writing a new copy of the log would prevent it, but the log is only ever appended to.
-- **Should a listing wait for writers, and sync what it shows?** It only reads, so a stuck writer can't hold it up. But it may show a fill that a disk error then takes back, or one from a killed writer that a power cut then loses.
-- **Are `AL-1001` and `al-1001` the same cylinder?** Serials are compared exactly, so those are two, and so is one with a no-break space after it. Their rows could disagree without being reported as listed twice.
+None.
 
 ## Rules that must always hold
 1. No cylinder is filled on or after the day that its test expires.
@@ -17,12 +10,21 @@
 4. A refused fill changes neither the register nor the log.
 5. A fill that was accepted is in the log, once, and no later fill alters or moves it.
 6. A cylinder that would be refused for its test is on the list of those due for testing.
+7. Where the shop has these rules on, no fill is accepted without a current inspection, and none whose planned or analyzed oxygen is above the limit without a current cleaning.
+8. A check finds no reason exactly when the same fill, analyzed as planned and with a named filler, wouldn't be refused. Checking changes no file.
+9. A cylinder that's refused for its test, its inspection or a recorded cleaning is on that day's service list for it.
 
 ## Other rules
+- One test interval covers the whole register, and so does one for inspections and one for cleanings.
+- An inspection or a cleaning counts from its date up to, but not including, the same day that many months later, or that month's last day if it has no such day.
+- A hydrostatic test isn't an inspection, and doesn't cancel one. A cleaning from before the last test doesn't count, but one on the same day does.
+- A cylinder with no cleaning date is never on the service list for cleaning. One whose cleaning is current is listed for it if its test is due.
+- The working pressure has no allowance for a hot fill or a "+" rating.
+- Serials are compared exactly, so `AL-1001` and `al-1001` are two cylinders, and so is one with a no-break space after it. Their rows could disagree without being reported as listed twice.
 - A test expires on its anniversary. One from February 29 expires on February 28, unless that year has a leap day too.
-- The caller gives each fill's date, and it isn't compared with the clock or with earlier entries. The register has only the last test, so a fill from before that test can't be entered late.
+- The caller's date is trusted. It isn't compared with the clock or with earlier entries, so a backdated fill can pass in a cylinder that has since expired. The register has only the last test, inspection and cleaning, so a fill from before one that it needs can't be entered late.
 - Two identical fills are two entries.
-- The register is read afresh for each call. One bad row, or a serial that's listed twice, fails every call that reads it until it's mended.
+- The register is read afresh for each call. One bad row, or a serial that's listed twice, fails every call that reads it until it's mended. While a rule is on, a bad date in its column does too, even for a call that doesn't need that date.
 - The register's column names may be in any case. Spaces and tabs around its cells are ignored, and so are rows that have only spaces and commas.
 - A quoted cell may have several lines. But if they fit the register's columns and hold what could be a test date or a pressure, as when two rows have a ditto mark (`"`), the row is bad.
 - A missing register is an error, but a missing log has no fills. The log's folder has to exist, and a listing also fails if the log's name is a link to nothing.
@@ -31,3 +33,6 @@
 - A line is taken for torn only if it looks like what a crash leaves: the start of one entry, perhaps with its first bytes or whole sectors turned to NUL bytes, and then pieces of marks. Only a mark may follow it, so a second torn entry is damage.
 - Nothing but the filler's name may follow a whole sector of NUL bytes in such a line. So a power cut may need a mark by hand if the serial has about 400 bytes or more.
 - A whole entry counts even if its newline is missing, or a power cut has left a NUL byte in its place.
+- Fewer than 4,096 NUL bytes at the end of the log are skipped as one torn entry, which could hide about 30 fills that a disk wiped. More are reported as damage, so a power cut during an entry of over 4 KB may need a mark by hand.
+- The log is never copied, even after a disk error. If a writer is killed before it syncs, and the next writer's sync fails, the disk may never save that block, though later syncs succeed. A power cut can then silently lose up to 4 KB of fills that were accepted afterward.
+- A listing doesn't wait for writers or sync, so a stuck writer can't hold it up. But it may show a fill that a disk error then takes back, or one from a killed writer that a power cut then loses.
