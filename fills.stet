@@ -14,6 +14,8 @@ pub type BadRegister = register_file.BadRegister
 pub type Cylinder = rules.Cylinder
 pub type DamagedLog = entries.DamagedLog
 pub type Fill = rules.Fill
+pub type Lapse = rules.Lapse
+pub type Months = rules.Months
 pub type Oxygen = rules.Oxygen
 pub type Percent = rules.Percent
 pub type Pressure = rules.Pressure
@@ -21,8 +23,24 @@ pub type Refusal = rules.Refusal
 pub type Serial = rules.Serial
 pub type TestYears = rules.TestYears
 
-// A shop's two files. It holds only their paths, so each call sees the files as they are then.
-pub data Shop { register: Path, log: Path, test_years: TestYears = 5 }
+// A shop's two files, and its settings. It holds only the files' paths, so each call sees them as
+// they are then.
+pub data Shop {
+  register: Path,
+  log: Path,
+  test_years: TestYears = 5,
+
+  // If this is given, every fill needs a visual inspection, which lasts this long.
+  inspection_months: Months? = none,
+}
+
+fn Shop.policy(self) -> rules.Policy {
+  // The claims below judge by this policy, so they'd miss a setting that it dropped.
+  claim result.test_years == @test_years
+  claim result.inspection_months == @inspection_months
+
+  rules.Policy { test_years: @test_years, inspection_months: @inspection_months }
+}
 
 // All that the package does to files. No operation writes the register, or rewrites the log.
 pub port Files {
@@ -51,7 +69,7 @@ pub fn Shop.record(self, fill: Fill) fails Refusal | BadRegister | DamagedLog | 
     log == @log
       and logged == fill
       and any Shop.cylinders returned cylinders {
-        any cylinder in cylinders { rules.allows(cylinder, logged, @test_years) }
+        any cylinder in cylinders { rules.allows(cylinder, logged, @policy()) }
       }
   }
 
@@ -62,18 +80,18 @@ pub fn Shop.record(self, fill: Fill) fails Refusal | BadRegister | DamagedLog | 
   // A fill that the register allows always reaches the log.
   claim after Shop.cylinders returned cylinders {
     Files.append called
-      or every cylinder in cylinders { not rules.allows(cylinder, fill, @test_years) }
+      or every cylinder in cylinders { not rules.allows(cylinder, fill, @policy()) }
   }
 
   // A refusal writes nothing, and is never given for a fill that the register allows.
   claim if fails Refusal(_) or fails BadRegister(_) { Files.append never called }
   claim if fails Refusal(_) {
     any Shop.cylinders returned cylinders {
-      every cylinder in cylinders { not rules.allows(cylinder, fill, @test_years) }
+      every cylinder in cylinders { not rules.allows(cylinder, fill, @policy()) }
     }
   }
 
-  if rules.refusal(fill, @cylinders(), @test_years) is some(reason) { fail reason }
+  if rules.refusal(fill, @cylinders(), @policy()) is some(reason) { fail reason }
 
   match Files.append(@log, fill) {
     :done => {}
@@ -143,7 +161,8 @@ pub fn Shop.cylinders(self) -> List<Cylinder> fails BadRegister | io.Error
   claim if succeeds { rules.has_unique_serials(result) }
   claim if succeeds {
     any Files.read_register returned answer {
-      answer is :ok(text) and register_file.parse(text) returned result
+      answer is :ok(text)
+        and register_file.parse(text, @inspection_months is not none) returned result
     }
   }
 
@@ -153,7 +172,7 @@ pub fn Shop.cylinders(self) -> List<Cylinder> fails BadRegister | io.Error
   claim if fails BadRegister(_) { register_file.parse failed _ }
 
   match Files.read_register(@register) {
-    :ok(text) => register_file.parse(text)
+    :ok(text) => register_file.parse(text, with_inspections: @inspection_months is not none)
     :failed(error) => fail error
     :timed_out => fail file_error(@register, :busy)
     :canceled => fail file_error(@register, :canceled)

@@ -10,12 +10,16 @@ pub BadRegister is Shown {
   fn text(self) -> Text { "line {@line_number} of the cylinder register: {@problem}" }
 }
 
+// The column that only a shop with that rule has to have.
+data VisualColumn { last_visual: Date? }
+VisualColumn is csv.Csv
+
 // Returns the cylinders in the register's order. One bad row fails it all, since a row that was
 // skipped would be missing from the cylinders that are due for testing.
-pub fn parse(text: Str) -> List<Cylinder> fails BadRegister {
+pub fn parse(text: Str, with_inspections: Bool = false) -> List<Cylinder> fails BadRegister {
   claim if succeeds { has_unique_serials(result) }
 
-  read_rows(text) catch e {
+  read_rows(text, with_inspections) catch e {
     fail match e {
       BadRegister(bad) => bad
       csv.ParseError(bad) => BadRegister { line_number: bad.line, problem: "{bad.kind.message()}" }
@@ -27,24 +31,27 @@ pub fn parse(text: Str) -> List<Cylinder> fails BadRegister {
   }
 }
 
-fn read_rows(text: Str) -> List<Cylinder> {
+fn read_rows(text: Str, with_inspections: Bool) -> List<Cylinder> {
   claim if succeeds { has_unique_serials(result) }
 
   strict = clear_empty_rows(csv.repair(text, ',', csv.Leniency { trim_around_quotes: true }))
   var reader = csv.named_reader(strict, ',')
   refuse_joined_rows(reader.names, reader)
   reader.rename_columns(name => name.trim().lower_ascii())
-  if csv.column_names<Cylinder>().first_where(name => not reader.names.has(name)) is some(name) {
-    fail BadRegister { line_number: reader.line, problem: "the column {name} is missing" }
-  }
+  require_columns(csv.column_names<Cylinder>(), reader)
+  if with_inspections { require_columns(csv.column_names<VisualColumn>(), reader) }
 
+  options = csv.RecordOptions { trim_cells: true }
   var cylinders = List<Cylinder>(), serials = Set<Text>()
   while reader.next() {
     invariant every cylinder in cylinders { serials.has(cylinder.serial) }
 
     if reader.row.all(cell => cell.is_blank()) { continue }
     refuse_joined_rows(reader.row, reader)
-    cylinder = reader.decode<Cylinder>(csv.RecordOptions { trim_cells: true })
+    var cylinder = reader.decode<Cylinder>(options)
+    if with_inspections {
+      cylinder.last_visual = reader.decode<VisualColumn>(options).last_visual
+    }
 
     // Two rows could disagree about the test date, and either might be the wrong one.
     if serials.has(cylinder.serial) {
@@ -56,6 +63,12 @@ fn read_rows(text: Str) -> List<Cylinder> {
   }
 
   cylinders
+}
+
+fn require_columns(names: [Text], reader: csv.Reader) fails BadRegister {
+  if names.first_where(name => not reader.names.has(name)) is some(name) {
+    fail BadRegister { line_number: reader.line, problem: "the column {name} is missing" }
+  }
 }
 
 // The reader skips a line that has nothing on it, but wants any other to have the header's width.

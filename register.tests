@@ -71,16 +71,20 @@ test "spaces and empty rows change no cylinder, and no line number" (
   expect problem_with(no_serial) == "{no_serial.count("\n")}: the column serial is missing"
 }
 
+fn date_cell(date: time.Date?) -> Text { date.map(known => "{known}") else "" }
+
 test "any cylinders are read back, with none changed or left out" (cylinders: List<Cylinder>) {
-  var text = "last_test,serial,working_pressure\n", expected = List<Cylinder>()
+  var text = "last_test,serial,working_pressure,last_visual\n", expected = List<Cylinder>()
   for number, cylinder in cylinders {
     serial = "{number}:{cylinder.serial}:"  // It's unique, and has no spaces around it.
     quoted = `"` + serial.replace(`"`, `""`) + `"`
-    text.add("{cylinder.last_test},{quoted},{cylinder.working_pressure}\n")
+    text.add("{cylinder.last_test},{quoted},{cylinder.working_pressure},")
+    text.add("{date_cell(cylinder.last_visual)}\n")
     expected.push(Cylinder { ..cylinder, serial })
   }
 
-  expect parse(text) == expected
+  expect parse(text, with_inspections: true) == expected
+  expect parse(text) == expected.map(cylinder => Cylinder { ..cylinder, last_visual: none })
 }
 
 type TypedNote = plain | ditto | spaced_ditto | opened | inches | quoted
@@ -184,5 +188,32 @@ test "any rows are either read or refused" (rows: Text) {
   _ = parse(header + rows) catch e {
     expect e.line_number >= 2
     return
+  }
+}
+
+const visual_header = "serial,working_pressure,last_test, Last_Visual\n"
+
+test "an inspection is a date, or a blank for none" {
+  blank = each("", " \t", `""`, `" "`)
+  text = "{visual_header}A,207,2024-03-15, 2026-01-31 \nB,207,2024-03-15,{blank}\n"
+  expect parse(text, with_inspections: true).map(cylinder => cylinder.last_visual)
+    == [day("2026-01-31"), none]
+}
+
+test "any other inspection is a bad row, unless the rule is off" {
+  cell = each("sticker lost", "2026-02-30", "2026-01", "none", "null", "NULL", "-", "0")
+  text = "{visual_header}A,207,2024-03-15,2026-01-31\nB,207,2024-03-15,{cell}\n"
+  expect parse(text, with_inspections: true) fails BadRegister {
+    line_number: 3,
+    problem: "last_visual: must be a date, such as 2026-01-02",
+  }
+
+  expect parse(text) == parse("{header}A,207,2024-03-15\nB,207,2024-03-15\n")
+}
+
+test "the inspection rule needs its column, even in a register with no rows" {
+  expect parse(header, with_inspections: true) fails BadRegister {
+    line_number: 1,
+    problem: "the column last_visual is missing",
   }
 }

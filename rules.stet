@@ -16,8 +16,26 @@ pub type Serial = Text where not it.is_blank(), "can't be blank"
 // How many years a hydrostatic test lasts. No two Dates are further apart than the upper limit.
 pub type TestYears = Int where 1 <= it <= 9999
 
-pub data Cylinder { serial: Serial, working_pressure: Pressure, last_test: Date }
-pub Cylinder is csv.Csv { is_saved = true }
+// How many months an inspection lasts.
+pub type Months = Int where 1 <= it <= 120
+
+// A shop's settings. A rule that's none is off.
+pub data Policy { test_years: TestYears, inspection_months: Months? = none }
+
+pub data Cylinder {
+  serial: Serial,
+  working_pressure: Pressure,
+  last_test: Date,
+
+  // This is none if its cell is blank, or its rule is off.
+  last_visual: Date? = none,
+}
+
+// The register reads a rule's column by itself, and only while that rule is on.
+pub Cylinder is csv.Csv {
+  is_saved = true
+  skip last_visual
+}
 
 pub data Fill {
   date: Date,
@@ -30,10 +48,22 @@ pub data Fill {
 
 pub Fill is Json { is_saved = true }
 
+// Why a cylinder's inspection doesn't count on some day.
+pub type Lapse = not_recorded | dated_later(date: Date) | expired(expiry: Date)
+
+fn Lapse.describe(self, job: Str) -> Text {
+  match self {
+    :not_recorded => "no {job} is recorded for the cylinder"
+    :dated_later(date) => "the cylinder's last {job}, {date}, is after the fill"
+    :expired(expiry) => "the cylinder's {job} expired on {expiry}"
+  }
+}
+
 pub type Refusal =
   | unknown_cylinder
   | test_expired(expiry: Date)
   | tested_after_fill(last_test: Date)
+  | inspection(cause: Lapse)
   | oxygen_off_plan(planned: Oxygen, analyzed: Oxygen)
   | over_pressure(working_pressure: Pressure)
   | no_filler
@@ -44,6 +74,7 @@ pub Refusal is Shown {
       :unknown_cylinder => "the cylinder isn't in the register"
       :test_expired(expiry) => "the cylinder's test expired on {expiry}"
       :tested_after_fill(last_test) => "the cylinder's last test, {last_test}, is after the fill"
+      :inspection(cause) => cause.describe("visual inspection")
       :oxygen_off_plan(planned, analyzed) =>
         "{analyzed}% oxygen is more than one point from the planned {planned}%"
       :over_pressure(limit) => "the pressure is over the cylinder's working pressure of {limit}"
@@ -69,25 +100,43 @@ fn Cylinder.test_refusal(self, day: Date, test_years: TestYears) -> Refusal? {
   none
 }
 
+// Returns why work that was done on `date`, and lasts for `months`, doesn't count on `day`.
+fn lapse(date: Date, months: Int, day: Date) -> Lapse? {
+  if day < date { return :dated_later(date) }
+  if date.plus_months(months) is some(expiry) and day >= expiry { return :expired(expiry) }
+  none
+}
+
+// Returns none if the inspection is current, or the shop doesn't ask for one.
+fn Cylinder.inspection_lapse(self, day: Date, policy: Policy) -> Lapse? {
+  claim (result is none) == passes_inspection_rule(self, day, policy)
+
+  months = try policy.inspection_months
+  inspected = @last_visual else return :not_recorded
+  lapse(inspected, months, day)
+}
+
 // Returns the first reason to refuse the fill, or none if it's safe.
-pub fn refusal(fill: Fill, register: [Cylinder], test_years: TestYears) -> Refusal? {
+pub fn refusal(fill: Fill, register: [Cylinder], policy: Policy) -> Refusal? {
   claim if result is none {
-    any cylinder in register { allows(cylinder, fill, test_years) }
+    any cylinder in register { allows(cylinder, fill, policy) }
   }
 
   claim if result is not none and has_unique_serials(register) {
-    every cylinder in register { not allows(cylinder, fill, test_years) }
+    every cylinder in register { not allows(cylinder, fill, policy) }
   }
 
   // Whatever the calendar does, no diver gets a cylinder whose test is in the future or too old.
   claim if result is none {
     any cylinder in register {
-      cylinder.serial == fill.serial and 0 <= fill.date.year - cylinder.last_test.year <= test_years
+      cylinder.serial == fill.serial
+        and 0 <= fill.date.year - cylinder.last_test.year <= policy.test_years
     }
   }
 
   cylinder = register.first_where(each => each.serial == fill.serial) else return :unknown_cylinder
-  if cylinder.test_refusal(fill.date, test_years) is some(reason) { return reason }
+  if cylinder.test_refusal(fill.date, policy.test_years) is some(reason) { return reason }
+  if cylinder.inspection_lapse(fill.date, policy) is some(cause) { return :inspection(cause) }
   if (fill.analyzed_oxygen - fill.planned_oxygen).abs() > oxygen_tolerance {
     return :oxygen_off_plan(fill.planned_oxygen, fill.analyzed_oxygen)
   }
@@ -109,17 +158,18 @@ pub fn due_for_test(register: [Cylinder], day: Date, test_years: TestYears) -> L
 }
 
 // Nobody is turned away over a test that the shop wasn't told to book.
-pub proof fn refused_for_test_is_due(fill: Fill, register: [Cylinder], test_years: TestYears) {
-  claim if refusal(fill, register, test_years) is some(:test_expired(_) | :tested_after_fill(_)) {
-    any due in due_for_test(register, fill.date, test_years) { due.serial == fill.serial }
+pub proof fn refused_for_test_is_due(fill: Fill, register: [Cylinder], policy: Policy) {
+  claim if refusal(fill, register, policy) is some(:test_expired(_) | :tested_after_fill(_)) {
+    any due in due_for_test(register, fill.date, policy.test_years) { due.serial == fill.serial }
   }
 }
 
 // The rules again, for claims. They share no arithmetic with the code that they judge.
 
-pub spec fn allows(cylinder: Cylinder, fill: Fill, test_years: Int) -> Bool {
+pub spec fn allows(cylinder: Cylinder, fill: Fill, policy: Policy) -> Bool {
   cylinder.serial == fill.serial
-    and is_in_test(cylinder, fill.date, test_years)
+    and is_in_test(cylinder, fill.date, policy.test_years)
+    and passes_inspection_rule(cylinder, fill.date, policy)
     and -10 <= fill.analyzed_oxygen.units - fill.planned_oxygen.units <= 10
     and fill.pressure <= cylinder.working_pressure
     and not fill.filled_by.is_blank()
@@ -135,6 +185,26 @@ spec fn is_in_test(cylinder: Cylinder, day: Date, test_years: Int) -> Bool {
   yyyymmdd(tested.year, tested.month, tested.day)
     <= yyyymmdd(day.year, day.month, day.day)
     < yyyymmdd(year, tested.month, last)
+}
+
+spec fn passes_inspection_rule(cylinder: Cylinder, day: Date, policy: Policy) -> Bool {
+  months = policy.inspection_months else return true
+  cylinder.last_visual is some(inspected) and is_current(inspected, months, day)
+}
+
+// From `date` up to, but not including, the same day `months` later, or that month's last day.
+spec fn is_current(date: Date, months: Int, day: Date) -> Bool {
+  elapsed = (day.year - date.year) * 12 + day.month - date.month
+  (elapsed > 0 or (elapsed == 0 and day.day >= date.day))
+    and (elapsed < months or (elapsed == months and day.day < min(date.day, month_length(day))))
+}
+
+spec fn month_length(day: Date) -> Int {
+  match day.month {
+    2 => if day.year % 4 == 0 and (day.year % 100 != 0 or day.year % 400 == 0) { 29 } else { 28 }
+    4 | 6 | 9 | 11 => 30
+    else => 31
+  }
 }
 
 pub spec fn lists_due(due: [Cylinder], register: [Cylinder], day: Date, test_years: Int) -> Bool {

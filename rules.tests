@@ -14,8 +14,10 @@ pub fn good_fill() -> Fill {
 
 fn judge(fill: Fill, tested: Str = "2024-03-15", test_years: TestYears = 5) -> Refusal? {
   cylinder = Cylinder { serial: "AL-1001", working_pressure: 207, last_test: day(tested) }
-  refusal(fill, [cylinder], test_years)
+  refusal(fill, [cylinder], Policy { test_years })
 }
+
+fn eve_of(date: Str) -> Date { day(date).plus_days(-1) else panic("that's a date") }
 
 fn fill_on(date: Str) -> Fill { Fill { ..good_fill(), date: day(date) } }
 
@@ -37,6 +39,24 @@ test "a test on a leap day expires on February 28, unless that year has a leap d
 
 test "a test may outlast the calendar" { expect judge(fill_on("9999-12-31"), "9998-01-01") is none }
 
+test "work lasts until the same day of a later month, or that month's last day" {
+  (done, months, expiry) = each(
+    ("2026-03-15", 1, "2026-04-15"),
+    ("2026-03-31", 1, "2026-04-30"),
+    ("2026-02-28", 1, "2026-03-28"),
+    ("2027-12-31", 2, "2028-02-29"),
+    ("2024-02-29", 120, "2034-02-28"),
+  )
+
+  expect lapse(day(done), months, eve_of(done)) == :dated_later(day(done))
+  expect lapse(day(done), months, each(day(done), eve_of(expiry))) is none
+  expect lapse(day(done), months, day(each(expiry, "9999-12-31"))) == :expired(day(expiry))
+}
+
+test "an inspection may outlast the calendar" {
+  expect lapse(day("9999-01-01"), 12, day("9999-12-31")) is none
+}
+
 test "the oxygen may miss the plan by one point either way, and no more" {
   expect judge(blend(32.0, 31.0)) is none
   expect judge(blend(32.0, 33.0)) is none
@@ -53,7 +73,7 @@ test "a cylinder may be filled to its working pressure, and no further" {
 
 test "a fill needs a known cylinder and a filler" {
   expect judge(Fill { ..good_fill(), serial: each("AL-1002", "al-1001", "") }) == :unknown_cylinder
-  expect refusal(good_fill(), [], 5) == :unknown_cylinder
+  expect refusal(good_fill(), [], Policy { test_years: 5 }) == :unknown_cylinder
   expect judge(Fill { ..good_fill(), filled_by: each("", " \t") }) == :no_filler
 }
 
@@ -67,6 +87,9 @@ test "a refusal says why in words" {
     :unknown_cylinder,
     :test_expired(day("2025-01-01")),
     :tested_after_fill(day("2062-01-01")),
+    :inspection(:not_recorded),
+    :inspection(:dated_later(day("2062-01-01"))),
+    :inspection(:expired(day("2025-01-01"))),
     :oxygen_off_plan(32.0, 33.1),
     :over_pressure(207),
     :no_filler,
@@ -76,6 +99,9 @@ test "a refusal says why in words" {
     "the cylinder isn't in the register",
     "the cylinder's test expired on 2025-01-01",
     "the cylinder's last test, 2062-01-01, is after the fill",
+    "no visual inspection is recorded for the cylinder",
+    "the cylinder's last visual inspection, 2062-01-01, is after the fill",
+    "the cylinder's visual inspection expired on 2025-01-01",
     "33.1% oxygen is more than one point from the planned 32.0%",
     "the pressure is over the cylinder's working pressure of 207",
     "the fill doesn't say who filled it",

@@ -1,0 +1,83 @@
+// Visual inspections and oxygen cleaning, through the calls that an importer makes.
+
+import ./entries
+import ./fills { BadRegister, Files, Fill, Oxygen, Refusal, Shop }
+import ./rules { day }
+
+with fills
+
+const register = """
+  serial,working_pressure,last_test,last_visual,oxygen_cleaned
+  A,207,2024-03-15,2026-01-31,2026-06-01
+  B,232,2024-03-15,2026-08-31,
+  C,207,2026-09-10,2026-09-10,2026-09-09
+  D,207,2022-01-07,,2026-12-01
+  E,207,2026-09-10,2026-09-10,2026-09-10
+  F,207,2024-03-15,2027-02-01,2026-01-07
+
+  """
+
+// Returns a shop that has every rule on, and gives it the register above.
+fn open_shop() -> Shop {
+  Files.register = register
+  Shop { register: "cylinders.csv", log: "fills.jsonl", inspection_months: 12 }
+}
+
+fn fill_of(serial: Str, oxygen: Oxygen = 32.0, on: Str = "2027-01-07") -> Fill {
+  Fill {
+    date: day(on),
+    serial,
+    planned_oxygen: oxygen,
+    analyzed_oxygen: oxygen,
+    pressure: 200,
+    filled_by: "Ann",
+  }
+}
+
+// Tries to record the fill, and expects the log to change just if it isn't refused.
+fn refusal_of(shop: Shop, fill: Fill) -> Refusal? {
+  log = Files.log
+  shop.record(fill) catch Refusal(reason) {
+    expect Files.log == log
+    return reason
+  }
+
+  expect Files.log == log + entries.line_for(fill)
+  none
+}
+
+test "a cylinder may be filled until the day before its inspection expires" {
+  shop = open_shop()
+  shop.record(fill_of("A", on: "2027-01-30"))
+  expect refusal_of(shop, fill_of("A", on: "2027-01-31"))
+    == :inspection(:expired(day("2027-01-31")))
+}
+
+test "an inspection expires on the last day of a month that's too short" {
+  shop = Shop { ..open_shop(), inspection_months: 6 }
+  shop.record(fill_of("B", on: "2027-02-27"))
+  expect refusal_of(shop, fill_of("B", on: "2027-02-28"))
+    == :inspection(:expired(day("2027-02-28")))
+}
+
+test "a hydrostatic test isn't an inspection, and doesn't cancel one" {
+  shop = open_shop()
+  Files.register = register + "G,207,2027-01-06,,\nH,207,2027-01-06,2026-06-01,\n"
+  expect shop.record(fill_of("G")) fails :inspection(:not_recorded)
+  shop.record(fill_of("H"))
+}
+
+test "the inspection comes after the test, and before the analysis" {
+  shop = open_shop()
+  expect shop.record(fill_of("D")) fails :test_expired(_)
+  expect shop.record(Fill { ..fill_of("F"), analyzed_oxygen: 36.0 }) fails :inspection(
+    :dated_later(_)
+  )
+}
+
+test "a bad inspection date stops every fill, but only while that rule is on" {
+  shop = open_shop()
+  Files.register = register.replace("2026-08-31", "sticker lost")
+  expect shop.record(fill_of("A")) fails BadRegister { line_number: 3, .. }
+  Shop { ..shop, inspection_months: none }.record(fill_of("B", 100.0))
+}
