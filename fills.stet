@@ -11,6 +11,7 @@ import ./register as register_file
 import ./rules
 
 pub type BadRegister = register_file.BadRegister
+pub type CleaningRule = rules.CleaningRule
 pub type Cylinder = rules.Cylinder
 pub type DamagedLog = entries.DamagedLog
 pub type Fill = rules.Fill
@@ -32,14 +33,22 @@ pub data Shop {
 
   // If this is given, every fill needs a visual inspection, which lasts this long.
   inspection_months: Months? = none,
+
+  // If this is given, a fill with more oxygen than its limit needs an oxygen cleaning.
+  cleaning: CleaningRule? = none,
 }
 
 fn Shop.policy(self) -> rules.Policy {
   // The claims below judge by this policy, so they'd miss a setting that it dropped.
   claim result.test_years == @test_years
   claim result.inspection_months == @inspection_months
+  claim result.cleaning == @cleaning
 
-  rules.Policy { test_years: @test_years, inspection_months: @inspection_months }
+  rules.Policy {
+    test_years: @test_years,
+    inspection_months: @inspection_months,
+    cleaning: @cleaning,
+  }
 }
 
 // All that the package does to files. No operation writes the register, or rewrites the log.
@@ -162,7 +171,11 @@ pub fn Shop.cylinders(self) -> List<Cylinder> fails BadRegister | io.Error
   claim if succeeds {
     any Files.read_register returned answer {
       answer is :ok(text)
-        and register_file.parse(text, @inspection_months is not none) returned result
+        and register_file.parse(
+          text,
+          @inspection_months is not none,
+          @cleaning is not none,
+        ) returned result
     }
   }
 
@@ -172,7 +185,11 @@ pub fn Shop.cylinders(self) -> List<Cylinder> fails BadRegister | io.Error
   claim if fails BadRegister(_) { register_file.parse failed _ }
 
   match Files.read_register(@register) {
-    :ok(text) => register_file.parse(text, with_inspections: @inspection_months is not none)
+    :ok(text) => register_file.parse(
+      text,
+      with_inspections: @inspection_months is not none,
+      with_cleanings: @cleaning is not none,
+    )
     :failed(error) => fail error
     :timed_out => fail file_error(@register, :busy)
     :canceled => fail file_error(@register, :canceled)

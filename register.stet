@@ -10,16 +10,23 @@ pub BadRegister is Shown {
   fn text(self) -> Text { "line {@line_number} of the cylinder register: {@problem}" }
 }
 
-// The column that only a shop with that rule has to have.
+// Each of these columns is read only while its rule is on.
 data VisualColumn { last_visual: Date? }
 VisualColumn is csv.Csv
 
+data CleaningColumn { oxygen_cleaned: Date? }
+CleaningColumn is csv.Csv
+
 // Returns the cylinders in the register's order. One bad row fails it all, since a row that was
 // skipped would be missing from the cylinders that are due for testing.
-pub fn parse(text: Str, with_inspections: Bool = false) -> List<Cylinder> fails BadRegister {
+pub fn parse(
+  text: Str,
+  with_inspections: Bool = false,
+  with_cleanings: Bool = false,
+) -> List<Cylinder> fails BadRegister {
   claim if succeeds { has_unique_serials(result) }
 
-  read_rows(text, with_inspections) catch e {
+  read_rows(text, with_inspections, with_cleanings) catch e {
     fail match e {
       BadRegister(bad) => bad
       csv.ParseError(bad) => BadRegister { line_number: bad.line, problem: "{bad.kind.message()}" }
@@ -31,7 +38,7 @@ pub fn parse(text: Str, with_inspections: Bool = false) -> List<Cylinder> fails 
   }
 }
 
-fn read_rows(text: Str, with_inspections: Bool) -> List<Cylinder> {
+fn read_rows(text: Str, with_inspections: Bool, with_cleanings: Bool) -> List<Cylinder> {
   claim if succeeds { has_unique_serials(result) }
 
   strict = clear_empty_rows(csv.repair(text, ',', csv.Leniency { trim_around_quotes: true }))
@@ -40,6 +47,7 @@ fn read_rows(text: Str, with_inspections: Bool) -> List<Cylinder> {
   reader.rename_columns(name => name.trim().lower_ascii())
   require_columns(csv.column_names<Cylinder>(), reader)
   if with_inspections { require_columns(csv.column_names<VisualColumn>(), reader) }
+  if with_cleanings { require_columns(csv.column_names<CleaningColumn>(), reader) }
 
   options = csv.RecordOptions { trim_cells: true }
   var cylinders = List<Cylinder>(), serials = Set<Text>()
@@ -51,6 +59,10 @@ fn read_rows(text: Str, with_inspections: Bool) -> List<Cylinder> {
     var cylinder = reader.decode<Cylinder>(options)
     if with_inspections {
       cylinder.last_visual = reader.decode<VisualColumn>(options).last_visual
+    }
+
+    if with_cleanings {
+      cylinder.oxygen_cleaned = reader.decode<CleaningColumn>(options).oxygen_cleaned
     }
 
     // Two rows could disagree about the test date, and either might be the wrong one.

@@ -74,17 +74,25 @@ test "spaces and empty rows change no cylinder, and no line number" (
 fn date_cell(date: time.Date?) -> Text { date.map(known => "{known}") else "" }
 
 test "any cylinders are read back, with none changed or left out" (cylinders: List<Cylinder>) {
-  var text = "last_test,serial,working_pressure,last_visual\n", expected = List<Cylinder>()
+  var text = "last_test,serial,working_pressure,last_visual,oxygen_cleaned\n"
+  var expected = List<Cylinder>()
   for number, cylinder in cylinders {
     serial = "{number}:{cylinder.serial}:"  // It's unique, and has no spaces around it.
     quoted = `"` + serial.replace(`"`, `""`) + `"`
     text.add("{cylinder.last_test},{quoted},{cylinder.working_pressure},")
-    text.add("{date_cell(cylinder.last_visual)}\n")
+    text.add("{date_cell(cylinder.last_visual)},{date_cell(cylinder.oxygen_cleaned)}\n")
     expected.push(Cylinder { ..cylinder, serial })
   }
 
-  expect parse(text, with_inspections: true) == expected
-  expect parse(text) == expected.map(cylinder => Cylinder { ..cylinder, last_visual: none })
+  for with_inspections in [false, true] {
+    for with_cleanings in [false, true] {
+      expect parse(text, with_inspections, with_cleanings) == expected.map(cylinder => Cylinder {
+        ..cylinder,
+        last_visual: if with_inspections { cylinder.last_visual } else { none },
+        oxygen_cleaned: if with_cleanings { cylinder.oxygen_cleaned } else { none },
+      })
+    }
+  }
 }
 
 type TypedNote = plain | ditto | spaced_ditto | opened | inches | quoted
@@ -215,5 +223,35 @@ test "the inspection rule needs its column, even in a register with no rows" {
   expect parse(header, with_inspections: true) fails BadRegister {
     line_number: 1,
     problem: "the column last_visual is missing",
+  }
+}
+
+test "a cleaning that isn't a date is a bad row, unless that rule is off" {
+  text = "oxygen_cleaned,last_visual,{header}yes,,A,207,2024-03-15\n"
+  expect parse(text, with_cleanings: true) fails BadRegister {
+    line_number: 2,
+    problem: "oxygen_cleaned: must be a date, such as 2026-01-02",
+  }
+
+  expect parse(text, with_inspections: true) == parse("{header}A,207,2024-03-15\n")
+}
+
+test "ditto marks don't give a cylinder the next one's inspection or cleaning" {
+  column = each(0..=5)
+  names: List<Text> = ["serial", "working_pressure", "last_test", "last_visual", "oxygen_cleaned"]
+  var text = ""
+  for number, row in [
+    names,
+    ["A", "207", "2024-03-15", "", ""],
+    ["B", "207", "2024-03-15", "2026-06-01", "2026-06-01"],
+  ] {
+    var cells = copy row
+    cells.insert(column, if number == 0 { "note" } else { `"` })
+    text.add(cells.join(",") + "\n")
+  }
+
+  expect parse(text, with_inspections: true, with_cleanings: true) fails BadRegister {
+    line_number: 2,
+    ..,
   }
 }

@@ -16,25 +16,33 @@ pub type Serial = Text where not it.is_blank(), "can't be blank"
 // How many years a hydrostatic test lasts. No two Dates are further apart than the upper limit.
 pub type TestYears = Int where 1 <= it <= 9999
 
-// How many months an inspection lasts.
+// How many months an inspection or a cleaning lasts.
 pub type Months = Int where 1 <= it <= 120
 
+// A fill with more oxygen than the limit needs a cleaning, which lasts for `months`.
+pub data CleaningRule { oxygen_limit: Oxygen, months: Months }
+
 // A shop's settings. A rule that's none is off.
-pub data Policy { test_years: TestYears, inspection_months: Months? = none }
+pub data Policy {
+  test_years: TestYears,
+  inspection_months: Months? = none,
+  cleaning: CleaningRule? = none,
+}
 
 pub data Cylinder {
   serial: Serial,
   working_pressure: Pressure,
   last_test: Date,
 
-  // This is none if its cell is blank, or its rule is off.
+  // Each of these is none if its cell is blank, or its rule is off.
   last_visual: Date? = none,
+  oxygen_cleaned: Date? = none,
 }
 
 // The register reads a rule's column by itself, and only while that rule is on.
 pub Cylinder is csv.Csv {
   is_saved = true
-  skip last_visual
+  skip last_visual, oxygen_cleaned
 }
 
 pub data Fill {
@@ -48,14 +56,20 @@ pub data Fill {
 
 pub Fill is Json { is_saved = true }
 
-// Why a cylinder's inspection doesn't count on some day.
-pub type Lapse = not_recorded | dated_later(date: Date) | expired(expiry: Date)
+// Why a cylinder's inspection or cleaning doesn't count on some day.
+pub type Lapse =
+  | not_recorded
+  | dated_later(date: Date)
+  | expired(expiry: Date)
+  | older_than_test(cleaned: Date, last_test: Date)  // Only a cleaning has this cause.
 
 fn Lapse.describe(self, job: Str) -> Text {
   match self {
     :not_recorded => "no {job} is recorded for the cylinder"
     :dated_later(date) => "the cylinder's last {job}, {date}, is after the fill"
     :expired(expiry) => "the cylinder's {job} expired on {expiry}"
+    :older_than_test(cleaned, last_test) =>
+      "the cylinder's {job} of {cleaned} is older than its test of {last_test}"
   }
 }
 
@@ -65,6 +79,7 @@ pub type Refusal =
   | tested_after_fill(last_test: Date)
   | inspection(cause: Lapse)
   | oxygen_off_plan(planned: Oxygen, analyzed: Oxygen)
+  | cleaning(cause: Lapse)
   | over_pressure(working_pressure: Pressure)
   | no_filler
 
@@ -77,6 +92,7 @@ pub Refusal is Shown {
       :inspection(cause) => cause.describe("visual inspection")
       :oxygen_off_plan(planned, analyzed) =>
         "{analyzed}% oxygen is more than one point from the planned {planned}%"
+      :cleaning(cause) => cause.describe("oxygen cleaning")
       :over_pressure(limit) => "the pressure is over the cylinder's working pressure of {limit}"
       :no_filler => "the fill doesn't say who filled it"
     }
@@ -116,6 +132,16 @@ fn Cylinder.inspection_lapse(self, day: Date, policy: Policy) -> Lapse? {
   lapse(inspected, months, day)
 }
 
+// Returns none if the cleaning is current. A hydrostatic test dirties the cylinder.
+fn Cylinder.cleaning_lapse(self, day: Date, months: Months) -> Lapse? {
+  claim (result is none) == is_clean(self, day, months)
+
+  cleaned = @oxygen_cleaned else return :not_recorded
+  if lapse(cleaned, months, day) is some(cause) { return cause }
+  if cleaned < @last_test { return :older_than_test(cleaned, @last_test) }
+  none
+}
+
 // Returns the first reason to refuse the fill, or none if it's safe.
 pub fn refusal(fill: Fill, register: [Cylinder], policy: Policy) -> Refusal? {
   claim if result is none {
@@ -139,6 +165,12 @@ pub fn refusal(fill: Fill, register: [Cylinder], policy: Policy) -> Refusal? {
   if cylinder.inspection_lapse(fill.date, policy) is some(cause) { return :inspection(cause) }
   if (fill.analyzed_oxygen - fill.planned_oxygen).abs() > oxygen_tolerance {
     return :oxygen_off_plan(fill.planned_oxygen, fill.analyzed_oxygen)
+  }
+
+  if policy.cleaning is some(rule)
+      and max(fill.planned_oxygen, fill.analyzed_oxygen) > rule.oxygen_limit
+      and cylinder.cleaning_lapse(fill.date, rule.months) is some(cause) {
+    return :cleaning(cause)
   }
 
   if fill.pressure > cylinder.working_pressure { return :over_pressure(cylinder.working_pressure) }
@@ -171,6 +203,7 @@ pub spec fn allows(cylinder: Cylinder, fill: Fill, policy: Policy) -> Bool {
     and is_in_test(cylinder, fill.date, policy.test_years)
     and passes_inspection_rule(cylinder, fill.date, policy)
     and -10 <= fill.analyzed_oxygen.units - fill.planned_oxygen.units <= 10
+    and passes_cleaning_rule(cylinder, fill, policy)
     and fill.pressure <= cylinder.working_pressure
     and not fill.filled_by.is_blank()
 }
@@ -190,6 +223,21 @@ spec fn is_in_test(cylinder: Cylinder, day: Date, test_years: Int) -> Bool {
 spec fn passes_inspection_rule(cylinder: Cylinder, day: Date, policy: Policy) -> Bool {
   months = policy.inspection_months else return true
   cylinder.last_visual is some(inspected) and is_current(inspected, months, day)
+}
+
+spec fn passes_cleaning_rule(cylinder: Cylinder, fill: Fill, policy: Policy) -> Bool {
+  rule = policy.cleaning else return true
+  limit = rule.oxygen_limit.units
+  (fill.planned_oxygen.units <= limit and fill.analyzed_oxygen.units <= limit)
+    or is_clean(cylinder, fill.date, rule.months)
+}
+
+spec fn is_clean(cylinder: Cylinder, day: Date, months: Int) -> Bool {
+  cleaned = cylinder.oxygen_cleaned else return false
+  tested = cylinder.last_test
+  is_current(cleaned, months, day)
+    and yyyymmdd(tested.year, tested.month, tested.day)
+      <= yyyymmdd(cleaned.year, cleaned.month, cleaned.day)
 }
 
 // From `date` up to, but not including, the same day `months` later, or that month's last day.

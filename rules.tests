@@ -91,6 +91,10 @@ test "a refusal says why in words" {
     :inspection(:dated_later(day("2062-01-01"))),
     :inspection(:expired(day("2025-01-01"))),
     :oxygen_off_plan(32.0, 33.1),
+    :cleaning(:not_recorded),
+    :cleaning(:dated_later(day("2062-01-01"))),
+    :cleaning(:expired(day("2025-01-01"))),
+    :cleaning(:older_than_test(day("2026-09-09"), day("2026-09-10"))),
     :over_pressure(207),
     :no_filler,
   ]
@@ -103,6 +107,10 @@ test "a refusal says why in words" {
     "the cylinder's last visual inspection, 2062-01-01, is after the fill",
     "the cylinder's visual inspection expired on 2025-01-01",
     "33.1% oxygen is more than one point from the planned 32.0%",
+    "no oxygen cleaning is recorded for the cylinder",
+    "the cylinder's last oxygen cleaning, 2062-01-01, is after the fill",
+    "the cylinder's oxygen cleaning expired on 2025-01-01",
+    "the cylinder's oxygen cleaning of 2026-09-09 is older than its test of 2026-09-10",
     "the pressure is over the cylinder's working pressure of 207",
     "the fill doesn't say who filled it",
   ]

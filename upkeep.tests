@@ -1,7 +1,7 @@
 // Visual inspections and oxygen cleaning, through the calls that an importer makes.
 
 import ./entries
-import ./fills { BadRegister, Files, Fill, Oxygen, Refusal, Shop }
+import ./fills { BadRegister, CleaningRule, Files, Fill, Oxygen, Refusal, Shop }
 import ./rules { day }
 
 with fills
@@ -20,7 +20,12 @@ const register = """
 // Returns a shop that has every rule on, and gives it the register above.
 fn open_shop() -> Shop {
   Files.register = register
-  Shop { register: "cylinders.csv", log: "fills.jsonl", inspection_months: 12 }
+  Shop {
+    register: "cylinders.csv",
+    log: "fills.jsonl",
+    inspection_months: 12,
+    cleaning: CleaningRule { oxygen_limit: 40.0, months: 12 },
+  }
 }
 
 fn fill_of(serial: Str, oxygen: Oxygen = 32.0, on: Str = "2027-01-07") -> Fill {
@@ -79,5 +84,69 @@ test "a bad inspection date stops every fill, but only while that rule is on" {
   shop = open_shop()
   Files.register = register.replace("2026-08-31", "sticker lost")
   expect shop.record(fill_of("A")) fails BadRegister { line_number: 3, .. }
-  Shop { ..shop, inspection_months: none }.record(fill_of("B", 100.0))
+  Shop { ..shop, inspection_months: none, cleaning: none }.record(fill_of("B", 100.0))
+
+  cleaning_only = Shop { ..shop, inspection_months: none }
+  cleaning_only.record(fill_of("B"))
+  expect refusal_of(cleaning_only, fill_of("B", 100.0)) == :cleaning(:not_recorded)
+}
+
+fn blend_in(serial: Str, planned_oxygen: Oxygen, analyzed_oxygen: Oxygen) -> Fill {
+  Fill { ..fill_of(serial), planned_oxygen, analyzed_oxygen }
+}
+
+test "a cleaning is needed if either the plan or the analysis is above the limit" {
+  shop = open_shop()
+  shop.record(blend_in("B", 40.0, 40.0))
+  expect refusal_of(shop, blend_in("B", 40.0, 40.1)) == :cleaning(:not_recorded)
+  expect refusal_of(shop, blend_in("B", 40.1, 40.0)) == :cleaning(:not_recorded)
+}
+
+test "the cleaning comes after the analysis, and before the pressure and the filler" {
+  shop = open_shop()
+  expect refusal_of(shop, blend_in("B", 40.0, 41.1)) == :oxygen_off_plan(40.0, 41.1)
+  expect refusal_of(shop, Fill { ..fill_of("B", 50.0), pressure: 900, filled_by: "" })
+    == :cleaning(:not_recorded)
+}
+
+test "a test undoes an earlier cleaning, but not one on the same day" {
+  shop = open_shop()
+  shop.record(fill_of("A", 50.0))
+  shop.record(fill_of("E", 50.0))
+  expect refusal_of(shop, fill_of("C", 50.0))
+    == :cleaning(:older_than_test(day("2026-09-09"), day("2026-09-10")))
+  shop.record(fill_of("C"))
+}
+
+test "a cleaning that's both expired and older than the test is refused as expired" {
+  expect refusal_of(open_shop(), fill_of("C", 50.0, on: "2027-09-09"))
+    == :cleaning(:expired(day("2027-09-09")))
+}
+
+test "a cleaning counts from its date, for its own number of months" {
+  shop = Shop { ..open_shop(), cleaning: CleaningRule { oxygen_limit: 23.5, months: 1 } }
+  expect refusal_of(shop, fill_of("A", on: "2026-05-31"))
+    == :cleaning(:dated_later(day("2026-06-01")))
+  shop.record(fill_of("A", on: each("2026-06-01", "2026-06-30")))
+  expect refusal_of(shop, fill_of("A", on: "2026-07-01")) == :cleaning(:expired(day("2026-07-01")))
+}
+
+test "the cleaning rule needs its column for any fill, but not for a listing of fills" {
+  shop = Shop { ..open_shop(), inspection_months: none }
+  shop.record(fill_of("A"))
+  Files.register = "serial,working_pressure,last_test\nA,207,2024-03-15\n"
+  expect shop.record(fill_of("A")) fails BadRegister {
+    line_number: 1,
+    problem: "the column oxygen_cleaned is missing",
+  }
+
+  expect shop.fills_of("A") == [fill_of("A")]
+}
+
+test "listed cylinders show the dates of the rules that are on" {
+  shop = open_shop()
+  expect shop.cylinders()[0].last_visual == day("2026-01-31")
+  expect shop.due_for_test(day("2027-01-07"))[0].oxygen_cleaned == day("2026-12-01")
+  expect Shop { ..shop, inspection_months: none }.cylinders()[0].last_visual is none
+  expect Shop { ..shop, cleaning: none }.cylinders()[0].oxygen_cleaned is none
 }
