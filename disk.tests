@@ -3,7 +3,7 @@ import file_details
 import sim
 import system { FakeDisk }
 import tasks
-import ./fills { Shop }
+import ./fills { CleaningRule, Shop }
 import ./rules { day, good_fill }
 import ./tears { zeros }
 
@@ -36,6 +36,24 @@ test "a refused fill changes no file, and creates none" {
   if each(false, true) { shop().record(good_fill()) }
   files = Fs.files
   expect shop().record(Fill { ..good_fill(), analyzed_oxygen: 33.1 }) fails :oxygen_off_plan(_, _)
+  expect Fs.files == files
+}
+
+test "a check changes no file, creates no log, and doesn't mind a damaged one" {
+  io.save(
+    "cylinders.csv",
+    "serial,working_pressure,last_test,last_visual,oxygen_cleaned\n"
+      + "A,207,2024-03-15,2026-01-31,2026-06-01\n",
+  )
+  if each(false, true) { io.save("fills.jsonl", "oops\n") }
+  careful = Shop {
+    ..shop(),
+    inspection_months: 12,
+    cleaning: CleaningRule { oxygen_limit: 40.0, months: 12 },
+  }
+
+  files = Fs.files
+  expect careful.check(day("2027-01-07"), "A", 50.0, 207).is_empty()
   expect Fs.files == files
 }
 

@@ -112,6 +112,46 @@ pub fn Shop.record(self, fill: Fill) fails Refusal | BadRegister | DamagedLog | 
   }
 }
 
+// Returns every reason why this fill would be refused if it were analyzed as planned, so that it
+// can be asked before the gas goes in. No reasons means go ahead. `record` still checks it afresh.
+pub fn Shop.check(
+  self,
+  date: Date,
+  serial: Str,
+  planned_oxygen: Oxygen,
+  pressure: Pressure,
+) -> List<Refusal> fails BadRegister | io.Error uses Files.read_register {
+  claim before Files.read_register(path) { path == @register }
+  claim succeeds == Shop.cylinders returned _
+
+  // It finds nothing just if the register allows that fill, whoever makes it. That's when `record`
+  // doesn't refuse it.
+  claim every fill: Fill {
+    if succeeds
+        and fill.date == date
+        and fill.serial == serial
+        and fill.planned_oxygen == planned_oxygen
+        and fill.analyzed_oxygen == planned_oxygen
+        and fill.pressure == pressure
+        and not fill.filled_by.is_blank() {
+      any Shop.cylinders returned cylinders {
+        result.is_empty() == any cylinder in cylinders { rules.allows(cylinder, fill, @policy()) }
+      }
+    }
+  }
+
+  as_planned = Fill {
+    date,
+    serial,
+    planned_oxygen,
+    analyzed_oxygen: planned_oxygen,
+    pressure,
+    filled_by: "anyone",
+  }
+
+  rules.refusals(as_planned, @cylinders(), @policy())
+}
+
 // Returns a cylinder's fills in the order that they were recorded, even if it has since left the
 // register.
 pub fn Shop.fills_of(self, serial: Str) -> List<Fill> fails DamagedLog | io.Error

@@ -160,22 +160,43 @@ pub fn refusal(fill: Fill, register: [Cylinder], policy: Policy) -> Refusal? {
     }
   }
 
-  cylinder = register.first_where(each => each.serial == fill.serial) else return :unknown_cylinder
-  if cylinder.test_refusal(fill.date, policy.test_years) is some(reason) { return reason }
-  if cylinder.inspection_lapse(fill.date, policy) is some(cause) { return :inspection(cause) }
+  refusals(fill, register, policy).first()
+}
+
+// Returns every reason to refuse the fill, in the order that they're given.
+pub fn refusals(fill: Fill, register: [Cylinder], policy: Policy) -> List<Refusal> {
+  claim if result.is_empty() {
+    any cylinder in register { allows(cylinder, fill, policy) }
+  }
+
+  claim if not result.is_empty() and has_unique_serials(register) {
+    every cylinder in register { not allows(cylinder, fill, policy) }
+  }
+
+  cylinder =
+    register.first_where(each => each.serial == fill.serial) else return [:unknown_cylinder]
+  var reasons = List<Refusal>()
+  if cylinder.test_refusal(fill.date, policy.test_years) is some(reason) { reasons.push(reason) }
+  if cylinder.inspection_lapse(fill.date, policy) is some(cause) {
+    reasons.push(:inspection(cause))
+  }
+
   if (fill.analyzed_oxygen - fill.planned_oxygen).abs() > oxygen_tolerance {
-    return :oxygen_off_plan(fill.planned_oxygen, fill.analyzed_oxygen)
+    reasons.push(:oxygen_off_plan(fill.planned_oxygen, fill.analyzed_oxygen))
   }
 
   if policy.cleaning is some(rule)
       and max(fill.planned_oxygen, fill.analyzed_oxygen) > rule.oxygen_limit
       and cylinder.cleaning_lapse(fill.date, rule.months) is some(cause) {
-    return :cleaning(cause)
+    reasons.push(:cleaning(cause))
   }
 
-  if fill.pressure > cylinder.working_pressure { return :over_pressure(cylinder.working_pressure) }
-  if fill.filled_by.is_blank() { return :no_filler }
-  none
+  if fill.pressure > cylinder.working_pressure {
+    reasons.push(:over_pressure(cylinder.working_pressure))
+  }
+
+  if fill.filled_by.is_blank() { reasons.push(:no_filler) }
+  reasons
 }
 
 // Returns the cylinders that can't be filled on `day` because of their test, oldest test first.

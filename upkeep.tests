@@ -1,5 +1,6 @@
 // Visual inspections and oxygen cleaning, through the calls that an importer makes.
 
+import time { Date }
 import ./entries
 import ./fills { BadRegister, CleaningRule, Files, Fill, Oxygen, Refusal, Shop }
 import ./rules { day }
@@ -27,6 +28,8 @@ fn open_shop() -> Shop {
     cleaning: CleaningRule { oxygen_limit: 40.0, months: 12 },
   }
 }
+
+fn today() -> Date { day("2027-01-07") }
 
 fn fill_of(serial: Str, oxygen: Oxygen = 32.0, on: Str = "2027-01-07") -> Fill {
   Fill {
@@ -84,6 +87,7 @@ test "a bad inspection date stops every fill, but only while that rule is on" {
   shop = open_shop()
   Files.register = register.replace("2026-08-31", "sticker lost")
   expect shop.record(fill_of("A")) fails BadRegister { line_number: 3, .. }
+  expect shop.check(today(), "A", 32.0, 200) fails BadRegister { line_number: 3, .. }
   Shop { ..shop, inspection_months: none, cleaning: none }.record(fill_of("B", 100.0))
 
   cleaning_only = Shop { ..shop, inspection_months: none }
@@ -149,4 +153,35 @@ test "listed cylinders show the dates of the rules that are on" {
   expect shop.due_for_test(day("2027-01-07"))[0].oxygen_cleaned == day("2026-12-01")
   expect Shop { ..shop, inspection_months: none }.cylinders()[0].last_visual is none
   expect Shop { ..shop, cleaning: none }.cylinders()[0].oxygen_cleaned is none
+}
+
+test "a check gives every reason, in order, and recording gives only the first" {
+  shop = open_shop()
+  expect shop.check(today(), "D", 50.0, 210)
+    == [:test_expired(today()), :inspection(:not_recorded), :over_pressure(207)]
+  expect refusal_of(shop, Fill { ..fill_of("D", 50.0), pressure: 210 }) == :test_expired(today())
+  expect shop.check(day("2027-12-01"), "D", 50.0, 210) == [
+    :test_expired(today()),
+    :inspection(:not_recorded),
+    :cleaning(:expired(day("2027-12-01"))),
+    :over_pressure(207),
+  ]
+}
+
+test "a check asks for a cleaning only if the plan is above the limit" {
+  shop = open_shop()
+  inspection = Refusal.inspection(:dated_later(day("2027-02-01")))
+  expect shop.check(today(), "F", 50.0, 200) == [inspection, :cleaning(:expired(today()))]
+  expect shop.check(today(), "F", each(32.0, 40.0), 200) == [inspection]
+}
+
+test "an unknown cylinder has only that reason" {
+  expect open_shop().check(today(), "Z", 50.0, 900) == [:unknown_cylinder]
+}
+
+test "a fill is checked afresh when it's recorded" {
+  shop = open_shop()
+  expect shop.check(today(), "A", 50.0, 200).is_empty()
+  Files.register = register.replace("2026-06-01", "")
+  expect refusal_of(shop, fill_of("A", 50.0)) == :cleaning(:not_recorded)
 }
