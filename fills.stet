@@ -9,6 +9,7 @@ import ./disk
 import ./entries
 import ./register as register_file
 import ./rules
+import ./service
 
 pub type BadRegister = register_file.BadRegister
 pub type CleaningRule = rules.CleaningRule
@@ -17,11 +18,13 @@ pub type DamagedLog = entries.DamagedLog
 pub type Fill = rules.Fill
 pub type Lapse = rules.Lapse
 pub type Months = rules.Months
+pub type Need = service.Need
 pub type Oxygen = rules.Oxygen
 pub type Percent = rules.Percent
 pub type Pressure = rules.Pressure
 pub type Refusal = rules.Refusal
 pub type Serial = rules.Serial
+pub type Service = service.Service
 pub type TestYears = rules.TestYears
 
 // A shop's two files, and its settings. It holds only the files' paths, so each call sees them as
@@ -201,6 +204,15 @@ pub fn Shop.due_for_test(self, day: Date) -> List<Cylinder> fails BadRegister | 
   }
 
   rules.due_for_test(@cylinders(), day, @test_years)
+}
+
+// Returns each cylinder that needs work on `day`, in the register's order, with all that it needs.
+pub fn Shop.service_list(self, day: Date) -> List<Service> fails BadRegister | io.Error
+    uses Files.read_register {
+  claim before Files.read_register(path) { path == @register }
+  claim succeeds == Shop.cylinders returned _
+
+  service.list(@cylinders(), day, @policy())
 }
 
 // Returns every cylinder in the register, in its order.

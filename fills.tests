@@ -42,6 +42,17 @@ test "a file that gives no answer is never taken for an empty one, or for a save
   expect shop().due_for_test(day("2027-01-07")) fails io.Error { path: "cylinders.csv", .. }
 }
 
+test "a register that gives no answer is never taken for a go-ahead, or for no work to do" {
+  Files.read_register.answer_next(each(:timed_out, :canceled, :malformed))
+  expect shop().check(day("2027-01-07"), "AL-1001", 32.0, 200) fails io.Error {
+    path: "cylinders.csv",
+    ..,
+  }
+
+  Files.read_register.answer_next(each(:timed_out, :canceled, :malformed))
+  expect shop().service_list(day("2027-01-07")) fails io.Error { path: "cylinders.csv", .. }
+}
+
 // Each attempt lands close to the limits of AL-1001, on one side or the other.
 type Offset = Int where -12 <= it <= 12
 data Attempt { days_past_expiry: Offset, tenths_off: Offset, over_pressure: Offset }

@@ -56,20 +56,23 @@ pub data Fill {
 
 pub Fill is Json { is_saved = true }
 
-// Why a cylinder's inspection or cleaning doesn't count on some day.
+// Why a cylinder's test, inspection or cleaning has to be done again.
 pub type Lapse =
   | not_recorded
   | dated_later(date: Date)
   | expired(expiry: Date)
   | older_than_test(cleaned: Date, last_test: Date)  // Only a cleaning has this cause.
+  | undone_by_due_test  // Only a cleaning on the service list has this one.
 
-fn Lapse.describe(self, job: Str) -> Text {
+// `occasion` names the day that was asked about.
+internal fn Lapse.describe(self, job: Str, occasion: Str) -> Text {
   match self {
     :not_recorded => "no {job} is recorded for the cylinder"
-    :dated_later(date) => "the cylinder's last {job}, {date}, is after the fill"
+    :dated_later(date) => "the cylinder's last {job}, {date}, is after {occasion}"
     :expired(expiry) => "the cylinder's {job} expired on {expiry}"
     :older_than_test(cleaned, last_test) =>
       "the cylinder's {job} of {cleaned} is older than its test of {last_test}"
+    :undone_by_due_test => "the test that's due will undo the cylinder's {job}"
   }
 }
 
@@ -89,10 +92,10 @@ pub Refusal is Shown {
       :unknown_cylinder => "the cylinder isn't in the register"
       :test_expired(expiry) => "the cylinder's test expired on {expiry}"
       :tested_after_fill(last_test) => "the cylinder's last test, {last_test}, is after the fill"
-      :inspection(cause) => cause.describe("visual inspection")
+      :inspection(cause) => cause.describe("visual inspection", "the fill")
       :oxygen_off_plan(planned, analyzed) =>
         "{analyzed}% oxygen is more than one point from the planned {planned}%"
-      :cleaning(cause) => cause.describe("oxygen cleaning")
+      :cleaning(cause) => cause.describe("oxygen cleaning", "the fill")
       :over_pressure(limit) => "the pressure is over the cylinder's working pressure of {limit}"
       :no_filler => "the fill doesn't say who filled it"
     }
@@ -117,14 +120,14 @@ fn Cylinder.test_refusal(self, day: Date, test_years: TestYears) -> Refusal? {
 }
 
 // Returns why work that was done on `date`, and lasts for `months`, doesn't count on `day`.
-fn lapse(date: Date, months: Int, day: Date) -> Lapse? {
+internal fn lapse(date: Date, months: Int, day: Date) -> Lapse? {
   if day < date { return :dated_later(date) }
   if date.plus_months(months) is some(expiry) and day >= expiry { return :expired(expiry) }
   none
 }
 
 // Returns none if the inspection is current, or the shop doesn't ask for one.
-fn Cylinder.inspection_lapse(self, day: Date, policy: Policy) -> Lapse? {
+internal fn Cylinder.inspection_lapse(self, day: Date, policy: Policy) -> Lapse? {
   claim (result is none) == passes_inspection_rule(self, day, policy)
 
   months = try policy.inspection_months
@@ -133,7 +136,7 @@ fn Cylinder.inspection_lapse(self, day: Date, policy: Policy) -> Lapse? {
 }
 
 // Returns none if the cleaning is current. A hydrostatic test dirties the cylinder.
-fn Cylinder.cleaning_lapse(self, day: Date, months: Months) -> Lapse? {
+internal fn Cylinder.cleaning_lapse(self, day: Date, months: Months) -> Lapse? {
   claim (result is none) == is_clean(self, day, months)
 
   cleaned = @oxygen_cleaned else return :not_recorded
@@ -231,7 +234,7 @@ pub spec fn allows(cylinder: Cylinder, fill: Fill, policy: Policy) -> Bool {
 
 // From the day of the test up to, but not including, its anniversary. A test on February 29 has
 // that on February 28, unless it falls in a leap year.
-spec fn is_in_test(cylinder: Cylinder, day: Date, test_years: Int) -> Bool {
+pub spec fn is_in_test(cylinder: Cylinder, day: Date, test_years: Int) -> Bool {
   tested = cylinder.last_test
   year = tested.year + test_years
   is_leap_year = year % 4 == 0 and (year % 100 != 0 or year % 400 == 0)
@@ -241,7 +244,7 @@ spec fn is_in_test(cylinder: Cylinder, day: Date, test_years: Int) -> Bool {
     < yyyymmdd(year, tested.month, last)
 }
 
-spec fn passes_inspection_rule(cylinder: Cylinder, day: Date, policy: Policy) -> Bool {
+pub spec fn passes_inspection_rule(cylinder: Cylinder, day: Date, policy: Policy) -> Bool {
   months = policy.inspection_months else return true
   cylinder.last_visual is some(inspected) and is_current(inspected, months, day)
 }
@@ -253,7 +256,7 @@ spec fn passes_cleaning_rule(cylinder: Cylinder, fill: Fill, policy: Policy) -> 
     or is_clean(cylinder, fill.date, rule.months)
 }
 
-spec fn is_clean(cylinder: Cylinder, day: Date, months: Int) -> Bool {
+pub spec fn is_clean(cylinder: Cylinder, day: Date, months: Int) -> Bool {
   cleaned = cylinder.oxygen_cleaned else return false
   tested = cylinder.last_test
   is_current(cleaned, months, day)
