@@ -9,6 +9,16 @@ pub const sample_register = """
 
   """
 
+// For a shop that has inspections or cleanings on. If both last 12 months, then on 2027-01-07
+// AL-1001 is inspected but not clean, ST-2002 needs everything, and AL-3003 may take any oxygen.
+pub const sample_service_register = """
+  serial,working_pressure,last_test,last_visual,oxygen_cleaned
+  AL-1001,207,2024-03-15,2026-08-31,
+  ST-2002,232,2019-06-01,,2026-06-01
+  AL-3003,207,2026-09-10,2026-09-10,2026-09-10
+
+  """
+
 // Each field is what the file holds, whatever path it's asked for by.
 pub shared data FakeFiles { register: Text = sample_register, log: Text = "" }
 
