@@ -1,0 +1,165 @@
+// Compares the shop's calls with a slow model of the rules, on dates that are close to their
+// limits.
+
+import time { Date }
+import ./fills { CleaningRule, Files, Fill, Lapse, Need, Percent, Refusal, Serial, Shop }
+import ./rules { day }
+
+with fills
+
+// A date that's some months before the day in question, give or take a few days.
+type MonthsAgo = Int where 0 <= it <= 13
+type Nudge = Int where -2 <= it <= 2
+data Ago { months: MonthsAgo, days: Nudge }
+
+type ShortMonths = Int where 1 <= it <= 13
+type TenthsOff = Int where -11 <= it <= 11
+data Row { test: Ago, visual: Ago?, cleaned: Ago? }
+
+// The limit is 40.0%, the working pressure is 207, and a test lasts one year.
+data Attempt { plan: Nudge, analysis: TenthsOff, pressure: Nudge, has_filler: Bool }
+
+table Today | date: Str {
+  new_year  | "2027-01-01"
+  february  | "2027-02-28"
+  leap_day  | "2028-02-29"
+  march     | "2029-03-01"
+  april     | "2027-04-30"
+  december  | "2027-12-31"
+}
+
+fn Ago.before(self, today: Date) -> Date {
+  today.plus_months(-@months)?.plus_days(@days) else panic("that's a date")
+}
+
+fn cell(ago: Ago?, today: Date) -> Text { ago.map(known => "{known.before(today)}") else "" }
+
+// Steps through the months, and then back to a day that the last one has.
+fn expiry_of(date: Date, months: Int) -> Date {
+  var year: Int = date.year, month: Int = date.month
+  for _ in 0..months {
+    if month == 12 { year += 1 }
+    month = month % 12 + 1
+  }
+
+  for day_of_month in reverse 1..=date.day {
+    if Date.of(year, month, day_of_month) is some(expiry) { return expiry }
+  }
+
+  panic("every month has a first day")
+}
+
+fn cause_for(ago: Ago?, months: Int, today: Date) -> Lapse? {
+  date = ago?.before(today) else return :not_recorded
+  expiry = expiry_of(date, months)
+  if date > today { :dated_later(date) } else if expiry <= today { :expired(expiry) } else { none }
+}
+
+fn cleaning_cause(row: Row, months: Int, today: Date) -> Lapse? {
+  if cause_for(row.cleaned, months, today) is some(cause) { return cause }
+  cleaned = try row.cleaned?.before(today)
+  tested = row.test.before(today)
+  if tested > cleaned { :older_than_test(cleaned, tested) } else { none }
+}
+
+fn expected_reasons(shop: Shop, row: Row, fill: Fill) -> List<Refusal> {
+  var reasons = List<Refusal>()
+  test_cause = cause_for(row.test, 12, fill.date)
+  if test_cause is some(:dated_later(date)) { reasons.push(:tested_after_fill(date)) }
+  if test_cause is some(:expired(expiry)) { reasons.push(:test_expired(expiry)) }
+  if shop.inspection_months is some(months)
+      and cause_for(row.visual, months, fill.date) is some(cause) {
+    reasons.push(:inspection(cause))
+  }
+
+  if (fill.planned_oxygen.units - fill.analyzed_oxygen.units).abs() > 10 {
+    reasons.push(:oxygen_off_plan(fill.planned_oxygen, fill.analyzed_oxygen))
+  }
+
+  if shop.cleaning is some(rule)
+      and (fill.planned_oxygen.units > 400 or fill.analyzed_oxygen.units > 400)
+      and cleaning_cause(row, rule.months, fill.date) is some(cause) {
+    reasons.push(:cleaning(cause))
+  }
+
+  if fill.pressure > 207 { reasons.push(:over_pressure(207)) }
+  if fill.filled_by == "" { reasons.push(:no_filler) }
+  reasons
+}
+
+fn expected_needs(shop: Shop, row: Row, today: Date) -> List<Need> {
+  var needs = List<Need>()
+  if cause_for(row.test, 12, today) is some(cause) { needs.push(:test(cause)) }
+  is_test_due = not needs.is_empty()
+  if shop.inspection_months is some(months)
+      and cause_for(row.visual, months, today) is some(cause) {
+    needs.push(:inspection(cause))
+  }
+
+  rule = shop.cleaning else return needs
+  match cleaning_cause(row, rule.months, today) {
+    some(:not_recorded) => {}
+    some(cause) => needs.push(:cleaning(cause))
+    none => if is_test_due { needs.push(:cleaning(:undone_by_due_test)) }
+  }
+
+  needs
+}
+
+fn refusal_of(shop: Shop, fill: Fill) -> Refusal? {
+  shop.record(fill) catch Refusal(reason) { return reason }
+  none
+}
+
+test "fills, checks and the service list all agree with the model" (
+  which_day: Today,
+  inspection_months: ShortMonths?,
+  cleaning_months: ShortMonths?,
+  rows: List<(Row, Attempt)>,
+) {
+  today = day(which_day.date)
+  cleaning = cleaning_months.map(months => CleaningRule { oxygen_limit: 40.0, months })
+  shop = Shop {
+    register: "cylinders.csv",
+    log: "fills.jsonl",
+    test_years: 1,
+    inspection_months,
+    cleaning,
+  }
+
+  var register = "serial,working_pressure,last_test,last_visual,oxygen_cleaned\n"
+  for number, (row, _) in rows {
+    register.add("A{number},207,{row.test.before(today)},")
+    register.add("{cell(row.visual, today)},{cell(row.cleaned, today)}\n")
+  }
+
+  Files.register = register
+  var work = List<(Serial, List<Need>)>()
+  for number, (row, attempt) in rows {
+    as_planned = Fill {
+      date: today,
+      serial: "A{number}",
+      planned_oxygen: Percent.units(400 + attempt.plan),
+      analyzed_oxygen: Percent.units(400 + attempt.plan),
+      pressure: 207 + attempt.pressure,
+      filled_by: "Ann",
+    }
+
+    reasons = shop.check(today, as_planned.serial, as_planned.planned_oxygen, as_planned.pressure)
+    expect reasons == expected_reasons(shop, row, as_planned)
+    expect refusal_of(shop, as_planned) == reasons.first()
+
+    fill = Fill {
+      ..as_planned,
+      analyzed_oxygen: Percent.units(400 + attempt.plan + attempt.analysis),
+      filled_by: if attempt.has_filler { "Ann" } else { "" },
+    }
+
+    expect refusal_of(shop, fill) == expected_reasons(shop, row, fill).first()
+
+    needs = expected_needs(shop, row, today)
+    if not needs.is_empty() { work.push((fill.serial, needs)) }
+  }
+
+  expect shop.service_list(today).map(service => (service.cylinder.serial, service.needs)) == work
+}
