@@ -211,6 +211,9 @@ pub fn Shop.service_list(self, day: Date) -> List<Service> fails BadRegister | i
     uses Files.read_register {
   claim before Files.read_register(path) { path == @register }
   claim succeeds == Shop.cylinders returned _
+  claim if succeeds {
+    any Shop.cylinders returned cylinders { service.lists_work(result, cylinders, day, @policy()) }
+  }
 
   service.list(@cylinders(), day, @policy())
 }

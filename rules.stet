@@ -163,6 +163,28 @@ pub fn refusal(fill: Fill, register: [Cylinder], policy: Policy) -> Refusal? {
     }
   }
 
+  // Nor one that nobody has looked inside lately, if the shop asks for that.
+  claim if result is none and policy.inspection_months is some(months) {
+    any cylinder in register {
+      cylinder.serial == fill.serial
+        and cylinder.last_visual is some(inspected)
+        and inspected <= fill.date
+        and months_between(inspected, fill.date) <= months
+    }
+  }
+
+  // And rich gas never meets what a test left behind, even if the plan was within the limit.
+  claim if result is none
+      and policy.cleaning is some(rule)
+      and fill.analyzed_oxygen > rule.oxygen_limit {
+    any cylinder in register {
+      cylinder.serial == fill.serial
+        and cylinder.oxygen_cleaned is some(cleaned)
+        and cylinder.last_test <= cleaned <= fill.date
+        and months_between(cleaned, fill.date) <= rule.months
+    }
+  }
+
   refusals(fill, register, policy).first()
 }
 
@@ -266,9 +288,13 @@ pub spec fn is_clean(cylinder: Cylinder, day: Date, months: Int) -> Bool {
 
 // From `date` up to, but not including, the same day `months` later, or that month's last day.
 spec fn is_current(date: Date, months: Int, day: Date) -> Bool {
-  elapsed = (day.year - date.year) * 12 + day.month - date.month
+  elapsed = months_between(date, day)
   (elapsed > 0 or (elapsed == 0 and day.day >= date.day))
     and (elapsed < months or (elapsed == months and day.day < min(date.day, month_length(day))))
+}
+
+spec fn months_between(from: Date, to: Date) -> Int {
+  (to.year - from.year) * 12 + to.month - from.month
 }
 
 spec fn month_length(day: Date) -> Int {
