@@ -131,6 +131,7 @@ fn read_ends(file: io.File, size: Size) -> List<u8> fails io.Error {
   prove every found: List<u8> {
     if found.ends_with(ending) { entries.last_line(found) == entries.last_line(ending) }
   } by {
+    // The ending has a newline, so the last line starts inside it.
     entries.last_line_is_in_ending(found[..max(found.size - ending.size, 0)], ending)
   }
 

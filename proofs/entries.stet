@@ -7,6 +7,8 @@ pub proof fn last_line_is_in_ending(before: [u8], ending: [u8]) {
   claim last_line(before + ending) == last_line(ending)
 
   at = ending.find_or_end('\n')
+
+  // Splitting at that newline leaves all of `before` in earlier lines.
   parts_join(before + ending[..at], '\n', ending[at + 1..])
 }
 
