@@ -48,6 +48,7 @@ pub proof fn fills_add_up(log: [u8], lead_in: [u8], added: [u8]) {
     prove log == log[..at] + ['\n'] + log[at + 1..]
     fills_join(log[..at], added)
   } else {
+    // A log with no newline is a single line.
     parts_one(log, '\n')
   }
 }
