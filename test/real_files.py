@@ -60,3 +60,16 @@ with tempfile.TemporaryDirectory() as folder:
         run = run_demo()
         assert run.returncode == 1 and "the fill log isn't a fill" in run.stderr, (run, contents)
         assert log.read_bytes() == contents, contents[:20]
+
+    # In a long register, each cylinder that needs work is listed, in order.
+    log.unlink()
+    with open(pathlib.Path(folder, "cylinders.csv"), "a") as register:
+        for number in range(50_000):
+            inspected = "2026-01-07" if number % 2 else "2026-01-08"
+            register.write(f"S{number},207,2024-03-15,{inspected},2026-06-01\n")
+    listed = [line for line in run_demo().stdout.splitlines() if line.startswith("Inspect S")]
+    assert listed[1:] == [
+        f"Inspect S{number}: the cylinder's visual inspection expired on 2027-01-07"
+        for number in range(1, 50_000, 2)
+    ]
+    assert log.read_text() == ENTRY
