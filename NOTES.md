@@ -1,7 +1,7 @@
 # Notes
 
 ## Open questions
-None.
+1. Should a cleaning count if it's dated within the month of a test that's given only as a month? The ticket doesn't say. The test may have come after the cleaning and dirtied the cylinder, so by rule 7 it doesn't count, unless it's on the month's last day. A cylinder that was tested and cleaned in one visit therefore gets no rich fill until its test's true day is written, or it's cleaned again after that month.
 
 ## Rules that must always hold
 1. No cylinder is filled on or after the day that its test expires.
@@ -13,20 +13,23 @@ None.
 7. Where the shop has these rules on, no fill is accepted without a current inspection, and none whose planned or analyzed oxygen is above the limit without a current cleaning.
 8. A check finds no reason exactly when the same fill, analyzed as planned and with a named filler, wouldn't be refused. Checking changes no file.
 9. A cylinder that's refused for its test, its inspection or a recorded cleaning is on that day's service list for it.
+10. A test that's given as a month never expires later than it would if its true day were written.
+11. A register that has only full dates gives the same answers as it did before months were allowed.
 
 ## Other rules
 - One test interval covers the whole register, and so does one for inspections and one for cleanings.
 - An inspection or a cleaning counts from its date up to, but not including, the same day that many months later, or that month's last day if it has no such day.
-- A hydrostatic test isn't an inspection, and doesn't cancel one. A cleaning from before the last test doesn't count, but one on the same day does.
+- A hydrostatic test isn't an inspection, and doesn't cancel one. A cleaning from before the last test doesn't count, but one on the same day does. If the test is given as a month, the cleaning has to be from that month's last day or later.
 - A cylinder with no cleaning date is never on the service list for cleaning. One whose cleaning is current is listed for it if its test is due.
 - The working pressure has no allowance for a hot fill or a "+" rating.
 - Serials are compared exactly, so `AL-1001` and `al-1001` are two cylinders, and so is one with a no-break space after it. Their rows could disagree without being reported as listed twice.
 - A test expires on its anniversary. One from February 29 expires on February 28, unless that year has a leap day too.
+- A test that's given as a month counts from the first of that month, and expires on the first. Lists and messages give it as that day.
 - The caller's date is trusted. It isn't compared with the clock or with earlier entries, so a backdated fill can pass in a cylinder that has since expired. The register has only the last test, inspection and cleaning, so a fill from before one that it needs can't be entered late.
 - Two identical fills are two entries.
 - The register is read afresh for each call. One bad row, or a serial that's listed twice, fails every call that reads it until it's mended. While a rule is on, a bad date in its column does too, even for a call that doesn't need that date.
 - The register's column names may be in any case. Spaces and tabs around its cells are ignored, and so are rows that have only spaces and commas.
-- A quoted cell may have several lines. But if they fit the register's columns and hold what could be a test date or a pressure, as when two rows have a ditto mark (`"`), the row is bad.
+- A quoted cell may have several lines. But if they fit the register's columns and hold what could be a test date or a pressure, as when two rows have a ditto mark (`"`), the row is bad. A year and a month is taken for a test date only where it would fall in the `last_test` column.
 - A missing register is an error, but a missing log has no fills. The log's folder has to exist, and a listing also fails if the log's name is a link to nothing.
 - A cylinder's fills are still listed after it has left the register.
 - A damaged line anywhere in the log fails every listing. It stops new fills only if no entry or mark comes after it, or if it's the first line and the log ends torn. That also keeps a wrong path from spoiling a file such as the register or a spreadsheet.
