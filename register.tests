@@ -81,7 +81,7 @@ test "any cylinders are read back, with none changed or left out" (cylinders: Li
     quoted = `"` + serial.replace(`"`, `""`) + `"`
     text.add("{cylinder.last_test},{quoted},{cylinder.working_pressure},")
     text.add("{date_cell(cylinder.last_visual)},{date_cell(cylinder.oxygen_cleaned)}\n")
-    expected.push(Cylinder { ..cylinder, serial })
+    expected.push(Cylinder { ..cylinder, serial, is_test_day_known: true })
   }
 
   for with_inspections in [false, true] {

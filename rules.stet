@@ -2,7 +2,7 @@
 
 import csv
 import json { Json }
-import time { Date }
+import time { Date, YearMonth }
 
 // A share of oxygen in percent, which is kept as a whole number of tenths.
 pub type Oxygen = Percent where 0 <= it <= 100
@@ -37,12 +37,24 @@ pub data Cylinder {
   // Each of these is none if its cell is blank, or its rule is off.
   last_visual: Date? = none,
   oxygen_cleaned: Date? = none,
+
+  // If this is false, the register gives only the test's month, and last_test is its first day.
+  is_test_day_known: Bool = true,
 }
 
 // The register reads a rule's column by itself, and only while that rule is on.
 pub Cylinder is csv.Csv {
   is_saved = true
-  skip last_visual, oxygen_cleaned
+  skip last_visual, oxygen_cleaned, is_test_day_known
+}
+
+// A cylinder that was tested on some day of the month `stamp`.
+internal fn Cylinder.stamped(
+  take serial: Serial,
+  working_pressure: Pressure,
+  stamp: YearMonth,
+) -> Cylinder {
+  Cylinder { serial, working_pressure, last_test: stamp.first_day(), is_test_day_known: false }
 }
 
 pub data Fill {
@@ -70,6 +82,9 @@ internal fn Lapse.describe(self, job: Str, occasion: Str) -> Text {
     :not_recorded => "no {job} is recorded for the cylinder"
     :dated_later(date) => "the cylinder's last {job}, {date}, is after {occasion}"
     :expired(expiry) => "the cylinder's {job} expired on {expiry}"
+    // Only a test whose day isn't known can undo a cleaning that isn't before last_test.
+    :older_than_test(cleaned, last_test) if cleaned >= last_test =>
+      "the cylinder's {job} of {cleaned} may be older than its test of {last_test.year_month()}"
     :older_than_test(cleaned, last_test) =>
       "the cylinder's {job} of {cleaned} is older than its test of {last_test}"
     :undone_by_due_test => "the test that's due will undo the cylinder's {job}"
@@ -109,6 +124,11 @@ pub fn Cylinder.test_expiry(self, test_years: TestYears) -> Date? {
   @last_test.plus_months(12 * test_years)
 }
 
+// The last day on which the test may have been done.
+fn Cylinder.latest_test_day(self) -> Date {
+  if @is_test_day_known { @last_test } else { @last_test.year_month().last_day() }
+}
+
 // A test that's dated after `day` says nothing about that day. It may also be a mistyped year,
 // which would otherwise keep the cylinder in service for decades.
 fn Cylinder.test_refusal(self, day: Date, test_years: TestYears) -> Refusal? {
@@ -141,7 +161,7 @@ internal fn Cylinder.cleaning_lapse(self, day: Date, months: Months) -> Lapse? {
 
   cleaned = @oxygen_cleaned else return :not_recorded
   if lapse(cleaned, months, day) is some(cause) { return cause }
-  if cleaned < @last_test { return :older_than_test(cleaned, @last_test) }
+  if cleaned < @latest_test_day() { return :older_than_test(cleaned, @last_test) }
   none
 }
 
@@ -281,8 +301,9 @@ spec fn passes_cleaning_rule(cylinder: Cylinder, fill: Fill, policy: Policy) -> 
 pub spec fn is_clean(cylinder: Cylinder, day: Date, months: Int) -> Bool {
   cleaned = cylinder.oxygen_cleaned else return false
   tested = cylinder.last_test
+  latest = if cylinder.is_test_day_known { tested.day } else { month_length(tested) }
   is_current(cleaned, months, day)
-    and yyyymmdd(tested.year, tested.month, tested.day)
+    and yyyymmdd(tested.year, tested.month, latest)
       <= yyyymmdd(cleaned.year, cleaned.month, cleaned.day)
 }
 

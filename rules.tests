@@ -57,6 +57,25 @@ test "an inspection may outlast the calendar" {
   expect lapse(day("9999-01-01"), 12, day("9999-12-31")) is none
 }
 
+test "a cleaning counts only once it can't be older than a test that's given as a month" {
+  (too_early, late_enough) = each(
+    ("2026-09-29", "2026-09-30"),
+    ("2026-12-30", "2026-12-31"),
+    ("2027-02-27", "2027-02-28"),
+    ("2028-02-28", "2028-02-29"),
+  )
+
+  stamped = Cylinder.stamped("A", 207, day(too_early).year_month())
+  first = day(too_early).with_day(1)
+  today = day("2028-03-01")
+  cleaned = each(eve_of("{first}"), first, day(too_early))
+  expect Cylinder { ..stamped, oxygen_cleaned: cleaned }.cleaning_lapse(today, 120)
+    == :older_than_test(cleaned, first)
+
+  clean = Cylinder { ..stamped, oxygen_cleaned: each(day(late_enough), today) }
+  expect clean.cleaning_lapse(today, 120) is none
+}
+
 test "the oxygen may miss the plan by one point either way, and no more" {
   expect judge(blend(32.0, 31.0)) is none
   expect judge(blend(32.0, 33.0)) is none
@@ -95,6 +114,8 @@ test "a refusal says why in words" {
     :cleaning(:dated_later(day("2062-01-01"))),
     :cleaning(:expired(day("2025-01-01"))),
     :cleaning(:older_than_test(day("2026-09-09"), day("2026-09-10"))),
+    :cleaning(:older_than_test(day("2026-09-01"), day("2026-09-01"))),
+    :cleaning(:older_than_test(day("2026-09-09"), day("2026-09-01"))),
     :over_pressure(207),
     :no_filler,
   ]
@@ -111,6 +132,8 @@ test "a refusal says why in words" {
     "the cylinder's last oxygen cleaning, 2062-01-01, is after the fill",
     "the cylinder's oxygen cleaning expired on 2025-01-01",
     "the cylinder's oxygen cleaning of 2026-09-09 is older than its test of 2026-09-10",
+    "the cylinder's oxygen cleaning of 2026-09-01 may be older than its test of 2026-09",
+    "the cylinder's oxygen cleaning of 2026-09-09 may be older than its test of 2026-09",
     "the pressure is over the cylinder's working pressure of 207",
     "the fill doesn't say who filled it",
   ]
