@@ -1,14 +1,18 @@
 // Reads the cylinder register, a CSV file that the shop keeps by hand.
 
 import csv
-import time { Date }
-import ./rules { Cylinder, has_unique_serials }
+import time { Date, YearMonth }
+import ./rules { Cylinder, Pressure, Serial, has_unique_serials }
 
 pub data BadRegister { line_number: Int, problem: Text }
 
 pub BadRegister is Shown {
   fn text(self) -> Text { "line {@line_number} of the cylinder register: {@problem}" }
 }
+
+// The other cells of a row whose test is given as a month.
+data StampedRow { serial: Serial, working_pressure: Pressure }
+StampedRow is csv.Csv
 
 // Each of these columns is read only while its rule is on.
 data VisualColumn { last_visual: Date? }
@@ -56,7 +60,7 @@ fn read_rows(text: Str, with_inspections: Bool, with_cleanings: Bool) -> List<Cy
 
     if reader.row.all(cell => cell.is_blank()) { continue }
     refuse_joined_rows(reader.row, reader)
-    var cylinder = reader.decode<Cylinder>(options)
+    var cylinder = read_cylinder(reader, options)
     if with_inspections {
       cylinder.last_visual = reader.decode<VisualColumn>(options).last_visual
     }
@@ -75,6 +79,24 @@ fn read_rows(text: Str, with_inspections: Bool, with_cleanings: Bool) -> List<Cy
   }
 
   cylinders
+}
+
+// The spaces that csv ignores around a cell.
+const padding = ascii_set(" \t")
+
+fn read_cylinder(reader: csv.Reader, options: csv.RecordOptions) -> Cylinder {
+  last_test = reader.get("last_test") else panic("that column is required")
+  if YearMonth.read(last_test.trim_chars(padding)) is some(stamp) {
+    StampedRow { serial, working_pressure } = reader.decode<StampedRow>(options)
+    return Cylinder.stamped(serial, working_pressure, stamp)
+  }
+
+  reader.decode<Cylinder>(options) catch csv.RecordError { column: "last_test", .. } {
+    fail BadRegister {
+      line_number: reader.line,
+      problem: "last_test: must be a date, such as 2026-01-02, or a month, such as 2026-01",
+    }
+  }
 }
 
 fn require_columns(names: [Text], reader: csv.Reader) fails BadRegister {
@@ -110,10 +132,19 @@ fn refuse_joined_rows(row: [Text], reader: csv.Reader) fails BadRegister {
     // The hidden row may have no date, so its pressure counts too. But a serial can hold numbers.
     pieces = opening + closing
     if pieces.any(piece => Date.read(piece.trim()) is not none)
+        or has_test_month(opening, reader.names[column..])
+        or has_test_month(closing, reader.names[..column + 1])
         or (reader.names[column] != "serial" and pieces.any(piece => is_number(piece))) {
       fail BadRegister { line_number: reader.line, problem: "a quote joins this row to the next" }
     }
   }
+}
+
+// A month only counts under last_test, since a note may well mention one. The names aren't tidied
+// yet when it's the header that's being checked.
+fn has_test_month(pieces: [Str], names: [Text]) -> Bool {
+  at = names.find_where(name => name.trim().lower_ascii() == "last_test") else return false
+  YearMonth.read(pieces[at].trim()) is not none
 }
 
 fn is_number(text: Str) -> Bool { text.trim().to_int() is not none }

@@ -79,9 +79,12 @@ test "any cylinders are read back, with none changed or left out" (cylinders: Li
   for number, cylinder in cylinders {
     serial = "{number}:{cylinder.serial}:"  // It's unique, and has no spaces around it.
     quoted = `"` + serial.replace(`"`, `""`) + `"`
-    text.add("{cylinder.last_test},{quoted},{cylinder.working_pressure},")
+    month = cylinder.last_test.year_month()
+    last_test = if cylinder.is_test_day_known { cylinder.last_test } else { month.first_day() }
+    cell = if cylinder.is_test_day_known { "{last_test}" } else { "{month}" }
+    text.add("{cell},{quoted},{cylinder.working_pressure},")
     text.add("{date_cell(cylinder.last_visual)},{date_cell(cylinder.oxygen_cleaned)}\n")
-    expected.push(Cylinder { ..cylinder, serial, is_test_day_known: true })
+    expected.push(Cylinder { ..cylinder, serial, last_test })
   }
 
   for with_inspections in [false, true] {
@@ -97,7 +100,13 @@ test "any cylinders are read back, with none changed or left out" (cylinders: Li
 
 type TypedNote = plain | ditto | spaced_ditto | opened | inches | quoted
 type NoteColumn = Int where 0 <= it <= 3
-data TypedRow { note: TypedNote, working_pressure: rules.Pressure, last_test: time.Date }
+
+data TypedRow {
+  note: TypedNote,
+  working_pressure: rules.Pressure,
+  last_test: time.Date,
+  is_month: Bool,
+}
 
 table typed(note: TypedNote) -> Str {
   :plain        => "Shop"
@@ -123,9 +132,15 @@ test "whatever quotes are typed, each line is its own cylinder or the register i
   column: NoteColumn,
 ) {
   var text = header_with_note(column, typed(heading)), expected = List<Cylinder>()
-  for number, TypedRow { note, working_pressure, last_test } in rows {
-    text.add(row_with_note(["A{number}", "{working_pressure}", "{last_test}"], column, typed(note)))
-    expected.push(Cylinder { serial: "A{number}", working_pressure, last_test })
+  for number, TypedRow { note, working_pressure, last_test, is_month } in rows {
+    cell = if is_month { "{last_test.year_month()}" } else { "{last_test}" }
+    text.add(row_with_note(["A{number}", "{working_pressure}", cell], column, typed(note)))
+    expected.push(Cylinder {
+      serial: "A{number}",
+      working_pressure,
+      last_test: if is_month { last_test.with_day(1) } else { last_test },
+      is_test_day_known: not is_month,
+    })
   }
 
   cylinders = parse(text) catch _ {
@@ -156,6 +171,25 @@ test "ditto marks don't give a test to a cylinder that has none" {
     == "2: a quote joins this row to the next"
 }
 
+test "stray quotes don't hide a row that only its month gives away" {
+  text = each(
+    header_with_note(1) + "A,\",,2019-03\nB,\",232,2025-01\n",
+    header_with_note(3) + "A,207,2025-01,\"\nB,,2019-03,\"\n",
+    header + "\"A,207, 2019-03\r\nB\",232,2025-01\r\n",
+  )
+
+  expect problem_with(text) == "2: a quote joins this row to the next"
+  expect problem_with("serial,working_pressure, Last_Test,\"\nA,,2019-03,\"\n")
+    == "1: a quote joins this row to the next"
+}
+
+test "a note that fits the columns may mention a month" {
+  note =
+    each("2023-01\nNew valve, burst disk, O-ring, boot", "Bought\n2023-01, used, Looe, 2024-02")
+  expect parse(header_with_note(3) + "A,207,2024-03-15,\"{note}\"")
+    == parse("{header}A,207,2024-03-15")
+}
+
 test "a quoted serial isn't taken for two rows just because of its commas" {
   text = "last_test,serial,working_pressure\n2024-03-15,\"0:,3\n,:\",207"
   expect parse(text).map(cylinder => cylinder.serial) == ["0:,3\n,:"]
@@ -182,12 +216,32 @@ test "a file without the columns isn't an empty register" {
   expect problem_with("serial,last_test\n") == "1: the column working_pressure is missing"
 }
 
+const bad_test = "last_test: must be a date, such as 2026-01-02, or a month, such as 2026-01"
+
+test "a test may be a month, which is given as its first day" {
+  cell = each("2024-03", " 2024-03 ", "\t2024-03\t", ` " 2024-03" `)
+  first = Cylinder { serial: "A", working_pressure: 207, last_test: day("2024-03-01") }
+  expect parse("{header} A ,207,{cell}\nB,207,2024-03-01")
+    == [Cylinder { ..first, is_test_day_known: false }, Cylinder { ..first, serial: "B" }]
+}
+
+test "no other short form is a test date" {
+  cell =
+    each("2024-3", "24-03", "2024/03", "202403", "2024-03-", "2024-03-00", "+024-03", "2024-+3")
+  expect problem_with("{header}A,207,{cell}") == "2: {bad_test}"
+}
+
+test "a full date may have a spreadsheet's midnight after it" {
+  expect parse("{header}A,207,2024-03-15 00:00:00") == parse("{header}A,207,2024-03-15")
+}
+
 test "a bad row is reported with its line" {
-  expect problem_with("{header}A,207,2023-02-29")
-    == "2: last_test: must be a date, such as 2026-01-02"
-  expect problem_with("{header}A,207,") == "2: last_test: must be a date, such as 2026-01-02"
-  expect problem_with("{header}A,0,2024-01-01") == "2: working_pressure: must be at least 1"
-  expect problem_with("{header} ,207,2024-01-01") == "2: serial: can't be blank"
+  expect problem_with("{header}A,207,2023-02-29") == "2: {bad_test}"
+  expect problem_with("{header}A,207,") == "2: {bad_test}"
+
+  tested = each("2024-01-01", "2024-01")
+  expect problem_with("{header}A,0,{tested}") == "2: working_pressure: must be at least 1"
+  expect problem_with("{header} ,207,{tested}") == "2: serial: can't be blank"
   expect problem_with("{header}\nA,207")
     == "3: a row has a different number of cells than the header"
 }
