@@ -14,7 +14,7 @@ data Ago { months: MonthsAgo, days: Nudge }
 
 type ShortMonths = Int where 1 <= it <= 13
 type TenthsOff = Int where -11 <= it <= 11
-data Row { test: Ago, visual: Ago?, cleaned: Ago? }
+data Row { test: Ago, is_test_a_month: Bool, visual: Ago?, cleaned: Ago? }
 
 // The limit is 40.0%, the working pressure is 207, and a test lasts one year.
 data Attempt { plan: Nudge, analysis: TenthsOff, pressure: Nudge, has_filler: Bool }
@@ -34,6 +34,24 @@ fn Ago.before(self, today: Date) -> Date {
 
 fn cell(ago: Ago?, today: Date) -> Text { ago.map(known => "{known.before(today)}") else "" }
 
+fn Row.test_cell(self, today: Date) -> Text {
+  date = "{@test.before(today)}"
+  if @is_test_a_month { date.cut_last('-').0 } else { date }
+}
+
+// Every day on which the test may have been done, in order.
+fn Row.test_days(self, today: Date) -> List<Date> {
+  date = @test.before(today)
+  if not @is_test_a_month { return [date] }
+
+  var days = List<Date>()
+  for day_of_month in 1..=31 {
+    if Date.of(date.year, date.month, day_of_month) is some(possible) { days.push(possible) }
+  }
+
+  days
+}
+
 // Steps through the months, and then back to a day that the last one has.
 fn expiry_of(date: Date, months: Int) -> Date {
   var year: Int = date.year, month: Int = date.month
@@ -51,6 +69,12 @@ fn expiry_of(date: Date, months: Int) -> Date {
 
 fn cause_for(ago: Ago?, months: Int, today: Date) -> Lapse? {
   date = ago?.before(today) else return :not_recorded
+  cause_of_date(date, months, today)
+}
+
+fn test_cause(row: Row, today: Date) -> Lapse? { cause_of_date(row.test_days(today)[0], 12, today) }
+
+fn cause_of_date(date: Date, months: Int, today: Date) -> Lapse? {
   expiry = expiry_of(date, months)
   if date > today { :dated_later(date) } else if expiry <= today { :expired(expiry) } else { none }
 }
@@ -58,15 +82,15 @@ fn cause_for(ago: Ago?, months: Int, today: Date) -> Lapse? {
 fn cleaning_cause(row: Row, months: Int, today: Date) -> Lapse? {
   if cause_for(row.cleaned, months, today) is some(cause) { return cause }
   cleaned = try row.cleaned?.before(today)
-  tested = row.test.before(today)
-  if tested > cleaned { :older_than_test(cleaned, tested) } else { none }
+  days = row.test_days(today)
+  if days.any(tested => tested > cleaned) { :older_than_test(cleaned, days[0]) } else { none }
 }
 
 fn expected_reasons(shop: Shop, row: Row, fill: Fill) -> List<Refusal> {
   var reasons = List<Refusal>()
-  test_cause = cause_for(row.test, 12, fill.date)
-  if test_cause is some(:dated_later(date)) { reasons.push(:tested_after_fill(date)) }
-  if test_cause is some(:expired(expiry)) { reasons.push(:test_expired(expiry)) }
+  test_lapse = test_cause(row, fill.date)
+  if test_lapse is some(:dated_later(date)) { reasons.push(:tested_after_fill(date)) }
+  if test_lapse is some(:expired(expiry)) { reasons.push(:test_expired(expiry)) }
   if shop.inspection_months is some(months)
       and cause_for(row.visual, months, fill.date) is some(cause) {
     reasons.push(:inspection(cause))
@@ -89,7 +113,7 @@ fn expected_reasons(shop: Shop, row: Row, fill: Fill) -> List<Refusal> {
 
 fn expected_needs(shop: Shop, row: Row, today: Date) -> List<Need> {
   var needs = List<Need>()
-  if cause_for(row.test, 12, today) is some(cause) { needs.push(:test(cause)) }
+  if test_cause(row, today) is some(cause) { needs.push(:test(cause)) }
   is_test_due = not needs.is_empty()
   if shop.inspection_months is some(months)
       and cause_for(row.visual, months, today) is some(cause) {
@@ -129,7 +153,7 @@ test "fills, checks and the service list all agree with the model" (
 
   var register = "serial,working_pressure,last_test,last_visual,oxygen_cleaned\n"
   for number, (row, _) in rows {
-    register.add("A{number},207,{row.test.before(today)},")
+    register.add("A{number},207,{row.test_cell(today)},")
     register.add("{cell(row.visual, today)},{cell(row.cleaned, today)}\n")
   }
 
