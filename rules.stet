@@ -262,6 +262,48 @@ pub proof fn refused_for_test_is_due(fill: Fill, register: [Cylinder], policy: P
   }
 }
 
+// A test that's given as a month counts for all of that month, and until the same month begins
+// `test_years` later. That's never longer than it would if its true day were written.
+pub proof fn month_never_outlasts_true_day(dated: Cylinder, day: Date, test_years: TestYears) {
+  spec stamped = with_month_only(dated)
+
+  claim is_in_test(stamped, day, test_years)
+    == (0 <= months_between(dated.last_test, day) < 12 * test_years)
+  claim if dated.test_expiry(test_years) is some(true_expiry) {
+    stamped.test_expiry(test_years) is some(expiry) and expiry <= true_expiry
+  }
+
+  spec tested = dated.last_test
+  first_day_orders_by_month(tested.year, tested.month, day)
+  first_day_orders_by_month(tested.year + test_years, tested.month, day)
+}
+
+// A day is before the first of a month just if it's in an earlier month.
+proof fn first_day_orders_by_month(year: Int, month: Int, day: Date) {
+  require 1 <= month <= 12
+
+  claim (yyyymmdd(day.year, day.month, day.day) < yyyymmdd(year, month, 1))
+    == (day.year * 12 + day.month < year * 12 + month)
+}
+
+// Once the test has been done, leaving out its day lets no fill through that the day would stop.
+// So rich gas never meets what a test left behind, whichever day of the month it was on.
+pub proof fn month_allows_no_more_than_true_day(dated: Cylinder, fill: Fill, policy: Policy) {
+  claim if dated.last_test <= fill.date
+      and refusal(fill, [with_month_only(dated)], policy) is none {
+    refusal(fill, [Cylinder { ..dated, is_test_day_known: true }], policy) is none
+  }
+}
+
+// The same cylinder, as it's read from a row that gives only the month of its test.
+spec fn with_month_only(dated: Cylinder) -> Cylinder {
+  Cylinder {
+    ..Cylinder.stamped(dated.serial, dated.working_pressure, dated.last_test.year_month()),
+    last_visual: dated.last_visual,
+    oxygen_cleaned: dated.oxygen_cleaned,
+  }
+}
+
 // The rules again, for claims. They share no arithmetic with the code that they judge.
 
 pub spec fn allows(cylinder: Cylinder, fill: Fill, policy: Policy) -> Bool {
