@@ -73,3 +73,15 @@ with tempfile.TemporaryDirectory() as folder:
         for number in range(1, 50_000, 2)
     ]
     assert log.read_text() == ENTRY
+
+    # In a long register of months and full dates, a month is due and ordered as its first day.
+    shutil.copy("demo/cylinders.csv", folder)
+    cells = ["2022-01-07", "2022-01", "2022-02", "2021-12-31", "2022-01-08"]
+    with open(pathlib.Path(folder, "cylinders.csv"), "a") as register:
+        for number in range(50_000):
+            register.write(f"M{number},207,{cells[number % 5]},2026-06-01,\n")
+    assert [line for line in run_demo().stdout.splitlines() if line.startswith("M")] == [
+        f"M{number} is due. It was last tested on {tested}"
+        for first, tested in [(3, "2021-12-31"), (1, "2022-01-01"), (0, "2022-01-07")]
+        for number in range(first, 50_000, 5)
+    ]
