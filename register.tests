@@ -1,3 +1,4 @@
+import sim
 import time
 import ./rules { day }
 
@@ -150,6 +151,79 @@ test "whatever quotes are typed, each line is its own cylinder or the register i
   }
 
   expect cylinders == expected
+}
+
+// A row as a person might type it, with quotes, commas and CRs wherever they fall.
+table Scrap | typed: Str {
+  quote     | `"`
+  comma     | ","
+  space     | " "
+  word      | "Ng"
+  cr        | "\r"
+}
+
+data SloppyRow { note: List<Scrap>, is_cut_short: Bool, is_from_spreadsheet: Bool, has_cr: Bool }
+
+fn SloppyRow.line(self, number: Int, column: NoteColumn) -> Text {
+  (point, midnight) = if @is_from_spreadsheet { (".0", " 00:00:00") } else { ("", "") }
+  var cells: List<Text> = [
+    "A{number}",
+    "{200 + number}{point}",
+    "{2000 + number}-01-01{midnight}",
+    "remark",
+  ]
+  cells.insert(column, @note.map(scrap => scrap.typed).join(""))
+  if @is_cut_short { cells.truncate(4) }
+  cells.join(",") + if @has_cr { "\r\n" } else { "\n" }
+}
+
+// Each line is one cylinder, or else the register is refused at the first that isn't.
+fn expect_lines_stand_alone(rows: [SloppyRow], column: NoteColumn) {
+  heading = row_with_note(["serial", "working_pressure", "last_test", "remark"], column, "note")
+  lines = List.filled_by(rows.size, at => rows[at].line(at, column))
+  text = heading + lines.join("")
+  var expected = List<Cylinder>()
+  for at, line in lines {
+    alone = parse(heading + line) catch bad {
+      expect problem_with(text) == "{at + 2}: {bad.problem}"
+      return
+    }
+
+    expect alone.size == 1
+    expected.extend(alone)
+  }
+
+  expect parse(text) == expected
+}
+
+test "a line is read as it would be by itself, whatever the others hold" (
+  rows: List<SloppyRow>,
+  column: NoteColumn,
+) {
+  // Most registers are bad from their first row, so each row gets to be the first.
+  for first in 0..rows.size {
+    expect_lines_stand_alone(rows[first..].first_items(8), column)
+  }
+}
+
+const open_quote = "a quote isn't closed, and a cell must fit on one line"
+
+test "a line break in any quoted cell is refused where its quote opens" (
+  before: Text,
+  after: Text,
+  padding: Padding,
+) {
+  var rows: List<List<Text>> = [
+    ["serial", "working_pressure", "last_test", "note"],
+    ["A", "207", "2024-03-15", `"Ng, Bo"`],
+    ["", "", "", ""],
+    ["B", "232", "2019-01", `"hose 7"""`],
+  ]
+
+  row = Sim.below(4)
+  contents = before + sim.one_of(["\n", "\r\n", "\r"]) + after
+  rows[row][Sim.below(4)] = "{padding.spaces}\"{contents.replace(`"`, `""`)}\"{padding.spaces}"
+  expect problem_with(rows.map(cells => cells.join(",")).join("\n")) == "{row + 1}: {open_quote}"
 }
 
 test "a note may have several lines, with commas and dates in them" {
