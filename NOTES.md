@@ -14,7 +14,8 @@
 8. A check finds no reason exactly when the same fill, analyzed as planned and with a named filler, wouldn't be refused. Checking changes no file.
 9. A cylinder that's refused for its test, its inspection or a recorded cleaning is on that day's service list for it.
 10. A test that's given as a month never expires later than it would if its true day were written.
-11. A register that has only full dates gives the same answers as it did before months were allowed.
+11. A register that has only full dates, and no line break inside quotes, gives the same answers as it did before months were allowed.
+12. Every row of the register that isn't empty is one line and one cylinder, with that line's own serial, pressure and test, or else the register is refused.
 
 ## Other rules
 - One test interval covers the whole register, and so does one for inspections and one for cleanings.
@@ -29,7 +30,6 @@
 - Two identical fills are two entries.
 - The register is read afresh for each call. One bad row, or a serial that's listed twice, fails every call that reads it until it's mended. While a rule is on, a bad date in its column does too, even for a call that doesn't need that date.
 - The register's column names may be in any case. Spaces and tabs around its cells are ignored, and so are rows that have only spaces and commas.
-- A quoted cell may have several lines. But if they fit the register's columns and hold what could be a test date or a pressure, as when two rows have a ditto mark (`"`), the row is bad. A year and a month is taken for a test date only where it would fall in the `last_test` column. A real note with one just there can't be told from a hidden row, so rule 1 outranks rule 11 and it's refused.
 - A missing register is an error, but a missing log has no fills. The log's folder has to exist, and a listing also fails if the log's name is a link to nothing.
 - A cylinder's fills are still listed after it has left the register.
 - A damaged line anywhere in the log fails every listing. It stops new fills only if no entry or mark comes after it, or if it's the first line and the log ends torn. That also keeps a wrong path from spoiling a file such as the register or a spreadsheet.

@@ -33,7 +33,7 @@ pub fn parse(
   read_rows(text, with_inspections, with_cleanings) catch e {
     fail match e {
       BadRegister(bad) => bad
-      csv.ParseError(bad) => BadRegister { line_number: bad.line, problem: "{bad.kind.message()}" }
+      csv.ParseError(bad) => BadRegister { line_number: bad.line, problem: in_words(bad.kind) }
       csv.RecordError(bad) => BadRegister {
         line_number: bad.line,
         problem: "{bad.column}: {bad.message}",
@@ -42,12 +42,19 @@ pub fn parse(
   }
 }
 
+fn in_words(kind: csv.ErrorKind) -> Text {
+  if kind is :unclosed_quote {
+    return "a quote isn't closed, and a cell must fit on one line"
+  }
+
+  "{kind.message()}"
+}
+
 fn read_rows(text: Str, with_inspections: Bool, with_cleanings: Bool) -> List<Cylinder> {
   claim if succeeds { has_unique_serials(result) }
 
-  strict = clear_empty_rows(csv.repair(text, ',', csv.Leniency { trim_around_quotes: true }))
+  strict = one_row_per_line(csv.repair(text, ',', csv.Leniency { trim_around_quotes: true }))
   var reader = csv.named_reader(strict, ',')
-  refuse_joined_rows(reader.names, reader)
   reader.rename_columns(name => name.trim().lower_ascii())
   require_columns(csv.column_names<Cylinder>(), reader)
   if with_inspections { require_columns(csv.column_names<VisualColumn>(), reader) }
@@ -59,7 +66,6 @@ fn read_rows(text: Str, with_inspections: Bool, with_cleanings: Bool) -> List<Cy
     invariant every cylinder in cylinders { serials.has(cylinder.serial) }
 
     if reader.row.all(cell => cell.is_blank()) { continue }
-    refuse_joined_rows(reader.row, reader)
     var cylinder = read_cylinder(reader, options)
     if with_inspections {
       cylinder.last_visual = reader.decode<VisualColumn>(options).last_visual
@@ -105,46 +111,19 @@ fn require_columns(names: [Text], reader: csv.Reader) fails BadRegister {
   }
 }
 
-// The reader skips a line that has nothing on it, but wants any other to have the header's width.
-fn clear_empty_rows(text: Str) -> Text {
-  var cleared = "", is_in_quotes = false
+// CSV takes all that's between two quotes for one cell, even if they were meant as ditto marks, so
+// a cylinder could be hidden or get another's test. This ends the text at the first line break
+// that's inside quotes. The reader then refuses that line, unless it has refused an earlier one.
+fn one_row_per_line(text: Str) -> Text {
+  var rows = ""
   for line in text.split('\n') {
-    if is_in_quotes or not line.split(',').all(cell => cell.is_blank()) { cleared.add(line) }
-    cleared.add("\n")
-    if line.count(`"`) % 2 == 1 { is_in_quotes = not is_in_quotes }
+    before_break = line.cut('\r').0
+    if before_break.count(`"`) % 2 == 1 { return rows + before_break }
+
+    // The reader skips a line that has nothing on it, but wants any other to be the header's width.
+    if not line.split(',').all(cell => cell.is_blank()) { rows.add(line) }
+    rows.add("\n")
   }
 
-  cleared
+  rows
 }
-
-// CSV takes all that's between two quotes for one cell, even if they were meant as ditto marks. If
-// they're in the same column, the rows from one to the other pass for a single row, in which a
-// cylinder may have another's test. A note that really has several lines doesn't fit the columns.
-fn refuse_joined_rows(row: [Text], reader: csv.Reader) fails BadRegister {
-  for column, cell in row {
-    (first_line, rest) = cell.cut('\n')
-    if rest is none { continue }
-
-    opening = first_line.split(',').list()
-    closing = (cell.cut_last('\n').1 else panic("the cell has a newline")).split(',').list()
-    if opening.size != row.size - column or closing.size != column + 1 { continue }
-
-    // The hidden row may have no date, so its pressure counts too. But a serial can hold numbers.
-    pieces = opening + closing
-    if pieces.any(piece => Date.read(piece.trim()) is not none)
-        or has_test_month(opening, reader.names[column..])
-        or has_test_month(closing, reader.names[..column + 1])
-        or (reader.names[column] != "serial" and pieces.any(piece => is_number(piece))) {
-      fail BadRegister { line_number: reader.line, problem: "a quote joins this row to the next" }
-    }
-  }
-}
-
-// A month only counts under last_test, since a note may well mention one. The names aren't tidied
-// yet when it's the header that's being checked.
-fn has_test_month(pieces: [Str], names: [Text]) -> Bool {
-  at = names.find_where(name => name.trim().lower_ascii() == "last_test") else return false
-  YearMonth.read(pieces[at].trim()) is not none
-}
-
-fn is_number(text: Str) -> Bool { text.trim().to_int() is not none }

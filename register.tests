@@ -3,6 +3,7 @@ import time
 import ./rules { day }
 
 const header = "serial,working_pressure,last_test\n"
+const open_quote = "a quote isn't closed, and a cell must fit on one line"
 
 fn problem_with(text: Str) -> Text {
   _ = parse(text) catch e { return "{e.line_number}: {e.problem}" }
@@ -78,7 +79,8 @@ test "any cylinders are read back, with none changed or left out" (cylinders: Li
   var text = "last_test,serial,working_pressure,last_visual,oxygen_cleaned\n"
   var expected = List<Cylinder>()
   for number, cylinder in cylinders {
-    serial = "{number}:{cylinder.serial}:"  // It's unique, and has no spaces around it.
+    // It's unique, fits on one line, and has no spaces around it.
+    serial = "{number}:{cylinder.serial}:".replace("\n", " ").replace("\r", " ")
     quoted = `"` + serial.replace(`"`, `""`) + `"`
     month = cylinder.last_test.year_month()
     last_test = if cylinder.is_test_day_known { cylinder.last_test } else { month.first_day() }
@@ -206,8 +208,6 @@ test "a line is read as it would be by itself, whatever the others hold" (
   }
 }
 
-const open_quote = "a quote isn't closed, and a cell must fit on one line"
-
 test "a line break in any quoted cell is refused where its quote opens" (
   before: Text,
   after: Text,
@@ -226,7 +226,7 @@ test "a line break in any quoted cell is refused where its quote opens" (
   expect problem_with(rows.map(cells => cells.join(",")).join("\n")) == "{row + 1}: {open_quote}"
 }
 
-test "a note may have several lines, with commas and dates in them" {
+test "a note of several lines is refused, even if it hides no row" {
   column = each(0..=3)
   note = each(
     "New valve\nO2 clean",
@@ -236,13 +236,11 @@ test "a note may have several lines, with commas and dates in them" {
   )
 
   row = row_with_note(["A", "207", "2024-03-15"], column, `"` + note + `"`)
-  expect parse(header_with_note(column) + row)
-    == [Cylinder { serial: "A", working_pressure: 207, last_test: day("2024-03-15") }]
+  expect problem_with(header_with_note(column) + row) == "2: {open_quote}"
 }
 
 test "ditto marks don't give a test to a cylinder that has none" {
-  expect problem_with(header_with_note(1) + "A,\",207,\nB,\",232,2025-01-01\n")
-    == "2: a quote joins this row to the next"
+  expect problem_with(header_with_note(1) + "A,\",207,\nB,\",232,2025-01-01\n") == "2: {open_quote}"
 }
 
 test "stray quotes don't hide a row that only its month gives away" {
@@ -252,21 +250,29 @@ test "stray quotes don't hide a row that only its month gives away" {
     header + "\"A,207, 2019-03\r\nB\",232,2025-01\r\n",
   )
 
-  expect problem_with(text) == "2: a quote joins this row to the next"
-  expect problem_with("serial,working_pressure, Last_Test,\"\nA,,2019-03,\"\n")
-    == "1: a quote joins this row to the next"
+  expect problem_with(text) == "2: {open_quote}"
+  expect problem_with("serial,working_pressure, Last_Test,\"\nA,,2019-03,\"\n") == "1: {open_quote}"
 }
 
-test "a note that fits the columns may mention a month" {
+test "a note may mention a month, if it's on one line" {
   note =
     each("2023-01\nNew valve, burst disk, O-ring, boot", "Bought\n2023-01, used, Looe, 2024-02")
-  expect parse(header_with_note(3) + "A,207,2024-03-15,\"{note}\"")
-    == parse("{header}A,207,2024-03-15")
+  text = header_with_note(3) + "A,207,2024-03-15,\"{note}\""
+  expect problem_with(text) == "2: {open_quote}"
+  expect parse(text.replace(note, note.replace("\n", " "))) == parse("{header}A,207,2024-03-15")
 }
 
-test "a quoted serial isn't taken for two rows just because of its commas" {
+test "a quoted serial may have commas, but not a line break" {
   text = "last_test,serial,working_pressure\n2024-03-15,\"0:,3\n,:\",207"
-  expect parse(text).map(cylinder => cylinder.serial) == ["0:,3\n,:"]
+  expect problem_with(text) == "2: {open_quote}"
+  expect parse(text.replace("3\n", "3")).map(cylinder => cylinder.serial) == ["0:,3,:"]
+}
+
+test "a quote that opens no cell, or comes after a bad row, isn't blamed for a line break" {
+  dittos = "B,207,2019-01-01,\"\nC,207,2025-01-01,\"\n"
+  expect problem_with(header_with_note(3) + "A,207,2024-03-15,hose 7\"\n" + dittos)
+    == "2: an unquoted cell contains a quote"
+  expect problem_with(header_with_note(3) + "A,207,never,\n" + dittos) == "2: {bad_test}"
 }
 
 test "two columns of test dates are refused, since either might be the old one" {
