@@ -189,6 +189,43 @@ test "a log that's yet to be created has no fills, unless its name is a link to 
   }
 }
 
+// Makes the log's name a link into the empty folder usb.
+fn link_log_to_drive() {
+  io.make_folders("usb")
+  file_details.make_symlink("usb/fills.jsonl", "fills.jsonl")
+  io.sync_parent("fills.jsonl")
+}
+
+// An empty folder is left in its place, as a mount point would be.
+fn unplug_drive() {
+  io.rename("usb", "unplugged")
+  io.make_folders("usb")
+}
+
+fn plug_in_drive() {
+  expect io.remove_folder_if_empty("usb")
+  io.rename("unplugged", "usb")
+}
+
+test "a linked log is started by hand, and outlasts a power cut and its drive being away" {
+  link_log_to_drive()
+  expect shop().record(fill_by("Ann")) fails io.Error { path: "fills.jsonl", reason: :missing, .. }
+  expect io.list_names("usb").is_empty()
+
+  io.save("usb/fills.jsonl", "")
+  for name in ["Ann", "Bo", "Cy"] { shop().record(fill_by(name)) }
+  Fs.restart(each(0..4))
+  shop().record(fill_by("Di"))
+  expect fillers() == ["Ann", "Bo", "Cy", "Di"]
+
+  unplug_drive()
+  expect fillers() fails io.Error { reason: :missing, .. }
+  expect shop().record(fill_by("Ed")) fails io.Error { reason: :missing, .. }
+  expect io.list_names("usb").is_empty()
+  plug_in_drive()
+  expect fillers() == ["Ann", "Bo", "Cy", "Di"]
+}
+
 test "a new log has no fills in the root or a folder that can't be listed, but not on a bad disk" {
   expect Shop { ..shop(), log: "/fills.jsonl" }.fills_of("AL-1001").is_empty()
 
