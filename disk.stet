@@ -44,7 +44,14 @@ pub DiskFiles is Files {
     claim before io.open_appender(opened, _, _, _) { opened == log }
     claim add_entry.calls.size <= 1
     claim (result is :done) == add_entry(fill: fill) returned _
-    claim never uses files except [io.open_appender, add_entry]
+    claim never uses files except [files.read, io.open_appender, add_entry]
+
+    // Opening creates a missing file. So a link is opened only if it was last seen to lead to one,
+    // and with no wait in which that could change.
+    claim before io.open_appender(_, _, wait, _) {
+      (last io.stat_no_follow(log) returned name and name?.kind != :link)
+        or (wait == 0s and last io.stat(log) returned some(_))
+    }
 
     {
       var turn = io.open_appender(log)
