@@ -1,5 +1,6 @@
 // The register and the log as real files.
 
+import backoff
 import io
 import system { Disk }
 import ./entries { DamagedLog }
@@ -54,7 +55,7 @@ pub DiskFiles is Files {
     }
 
     {
-      var turn = io.open_appender(log)
+      var turn = wait_for_turn(log)
       add_entry(edit turn, fill)
     } catch e {
       return match e {
@@ -67,10 +68,39 @@ pub DiskFiles is Files {
   }
 }
 
+fn is_link(path: Path) -> Bool fails io.Error { io.stat_no_follow(path)?.kind == :link }
+
+// Creates the log if it's missing, but not through a link. The drive may be away, and even if it
+// isn't, nothing would sync the new file's name.
+fn wait_for_turn(log: Path) -> io.Appender fails io.Error {
+  if not is_link(log) { return io.open_appender(log) }
+
+  // `open_appender` would create the file at any try of its own, so the waiting is done here.
+  var tries = 0
+  loop {
+    if io.stat(log) is none { fail io.error(log, :missing) }
+    return io.open_appender(log, wait: 0s) catch io.Error { reason: :busy, .. } {
+      tries += 1
+      pause(log, tries)
+      continue
+    }
+  }
+}
+
+fn pause(log: Path, tries: Int) fails io.Error {
+  delay = backoff.delay_after(tries, first: 1ms, longest: 64ms)
+  match Timer.sleep(backoff.with_jitter(delay, Random.below(1000))) {
+    :woke => {}
+    :timed_out => fail io.error(log, :busy)
+    :canceled => fail io.error(log, :canceled)
+    :malformed => fail io.error(log, :other)
+  }
+}
+
 // Whether a missing log may be on a drive that's away, and so have fills. That's if its folder is
 // missing too, or its name is a link.
 fn is_out_of_reach(log: Path) -> Bool fails io.Error {
-  if io.stat_no_follow(log)?.kind == :link { return true }
+  if is_link(log) { return true }
 
   // Unlike a `stat` of the folder, this is allowed to a program whose limits list only the log.
   folder_end = log.encoded().find_last('/') else return false

@@ -172,6 +172,7 @@ fn any_route_to_log() -> Path {
 
 test "however the log is named, it's listed in full or not at all while a folder is away" {
   on_drive = Shop { ..shop(), log: any_route_to_log() }
+  if on_drive.log.display() == "linked_log" { io.save("usb/shop/fills.jsonl", "") }
   on_drive.record(good_fill())
   folder: Path = if each(false, true) { "usb" } else { "usb/shop" }
   io.rename(folder, "away")
@@ -420,7 +421,16 @@ test "a disk that fails any one call of a fill loses none that was accepted" {
   expect_recovery(before, "Bo", was_accepted)
 }
 
+// A fill waits for a linked log in another way.
+fn link_log_or_not() {
+  if each(false, true) {
+    link_log_to_drive()
+    io.save("usb/fills.jsonl", "")
+  }
+}
+
 test "fillers who record at the same time each get one whole entry" {
+  link_log_or_not()
   _ = start_log()
   names: List<Text> = ["Bo", "Cy", "Di"]
   accepted = simulate(() => tasks.map(names, name => is_accepted(name)))
@@ -434,7 +444,28 @@ test "fillers who record at the same time each get one whole entry" {
 }
 
 test "on a working disk, no filler is turned away because of another" {
+  link_log_or_not()
   names = List.filled_by(20, number => "filler {number}")
   _ = tasks.map(names, name => shop().record(fill_by(name)))
   expect fillers().sorted() == names.sorted()
+}
+
+test "a fill that's waiting for its turn can run out of time, or be canceled" {
+  link_log_or_not()
+  _turn = io.open_appender("fills.jsonl")
+  expect tasks.limit_waits(1s, () => shop().record(good_fill())) fails io.Error {
+    reason: :busy,
+    ..,
+  }
+
+  (_, failure) = tasks.race(
+    () => tasks.sleep(1s),
+    () => {
+      shop().record(good_fill()) catch e { return "{e}" }
+      "none"
+    },
+  )
+
+  expect failure == "{io.error("fills.jsonl", :canceled)}"
+  expect fillers().is_empty()
 }

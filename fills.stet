@@ -61,7 +61,8 @@ pub port Files {
   // A log that's missing from its folder has no fills yet, so it reads as empty.
   read_log(log: Path) reads log within forever -> ok(List<u8>) | failed(io.Error)
 
-  // Creates the log if it's missing. The entry is on the disk once this answers `done`.
+  // Creates the log if it's missing, unless its name is a link. The entry is on the disk once this
+  // answers `done`.
   internal append(log: Path, fill: Fill) writes log, keeps within forever
     -> done | damaged(DamagedLog) | failed(io.Error)
 }
