@@ -103,6 +103,23 @@ test "a tar file that holds a log is left alone" {
   expect io.read_text("fills.jsonl") == contents
 }
 
+test "an empty log that an editor saved with a byte order mark takes fills, and keeps the mark" {
+  (before, lead_in) = each(("", ""), ("\r\n", ""), (`{"date":"20`, "\{unfinished}\n"))
+  io.save("fills.jsonl", "\u{feff}" + before)
+  expect fillers().is_empty()
+  shop().record(fill_by("Ann"))
+  expect fillers() == ["Ann"]
+  expect io.read_text("fills.jsonl") == "\u{feff}" + before + lead_in + line_by("Ann")
+}
+
+test "a log of just UTF-16's byte order mark, or part of UTF-8's, is damaged" {
+  contents: List<u8> = each([0xff, 0xfe], [0xef], [0xef, 0xbb])
+  io.save("fills.jsonl", contents)
+  expect fillers() fails DamagedLog.at_line(1)
+  expect shop().record(good_fill()) fails DamagedLog.at_end
+  expect io.read("fills.jsonl") == contents
+}
+
 test "a damaged line doesn't stop a fill if an entry comes after it" {
   before = each("oops\n", line_by("Ann") + "oops\n") + line_by("Bo").repeat(each(1, 20))
   io.save("fills.jsonl", before)
