@@ -31,6 +31,7 @@ type Piece =
   | newline
   | blank_lines
   | other_text
+  | bom
 
 type Step = call(Call) | save_register(Register) | add_to_log(Piece)
 
@@ -60,6 +61,7 @@ fn Piece.contents(self) -> Text {
     :newline => "\n"
     :blank_lines => "\r\n".repeat(600)
     :other_text => "oops\n"
+    :bom => "\u{feff}"
   }
 }
 
@@ -127,4 +129,21 @@ test "they agree however the log ends" {
     :call(:record(:in_test, is_long: false)),
     :call(:fills_of(:in_test)),
   ])
+}
+
+// Returns the answers to a listing, a fill and another listing, and then what the log holds.
+fn use_log(contents: Str) -> (List<Text>, Text) {
+  io.save("cylinders.csv", sample_register)
+  io.save("fills.jsonl", contents)
+  calls: List<Call> = [:fills_of(:in_test), :record(:in_test, is_long: false), :fills_of(:in_test)]
+  answers = calls.map(call => answer(call))
+  (answers, io.read_text("fills.jsonl"))
+}
+
+test "any log behaves the same with a byte order mark before it, and keeps that" (
+  pieces: List<Piece>,
+) {
+  log = pieces.map(piece => piece.contents()).join("")
+  (answers, after) = use_log(log)
+  expect use_log("\u{feff}" + log) == (answers, "\u{feff}" + after)
 }
