@@ -36,6 +36,7 @@
 - A damaged line anywhere in the log fails every listing. It stops new fills only if no entry or mark comes after it, or if it's the first line and the log ends torn. That also keeps a wrong path from spoiling a file such as the register or a spreadsheet.
 - A line is taken for torn only if it looks like what a crash leaves: the start of one entry, perhaps with its first bytes or whole sectors turned to NUL bytes, and then pieces of marks. Only a mark may follow it, so a second torn entry is damage.
 - Nothing but the filler's name may follow a whole sector of NUL bytes in such a line. So a power cut may need a mark by hand if the serial has about 400 bytes or more.
+- Several byte order marks at the log's start are skipped as one is. On any later line, one is skipped only before a whole entry.
 - A whole entry counts even if its newline is missing, or a power cut has left a NUL byte in its place.
 - Fewer than 4,096 NUL bytes at the end of the log are skipped as one torn entry, which could hide about 30 fills that a disk wiped. More are reported as damage, so a power cut during an entry of over 4 KB may need a mark by hand.
 - The log is never copied, even after a disk error. If a writer is killed before it syncs, and the next writer's sync fails, the disk may never save that block, though later syncs succeed. A power cut can then silently lose up to 4 KB of fills that were accepted afterward.

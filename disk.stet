@@ -3,7 +3,7 @@
 import backoff
 import io
 import system { Disk }
-import ./entries { DamagedLog }
+import ./entries { DamagedLog, fills_in, last_line, log_in }
 import ./fills { Files }
 import ./rules { Fill }
 
@@ -131,18 +131,19 @@ fn add_entry(edit turn: io.Appender, fill: Fill) fails DamagedLog | io.Error {
   claim before io.File.read_exact(_, _, _) { io.Appender.add never called }
   claim every found: List<u8> {
     if succeeds and found.size == old turn.size and io.holds(turn.file.name, found) {
-      entries.fills_in(turn.contents(found)) == entries.fills_in(found) + [fill]
+      fills_in(log_in(turn.contents(found))) == fills_in(log_in(found)) + [fill]
     }
   }
 
   lead_in = entries.lead_in(read_ends(turn.file, turn.size))
   line = entries.line_for(fill)
   prove every found: List<u8> {
-    if entries.closes(lead_in, entries.last_line(found)) {
-      entries.fills_in(found + lead_in.bytes + line.bytes) == entries.fills_in(found) + [fill]
+    if entries.closes(lead_in, last_line(log_in(found))) {
+      fills_in(log_in(found + lead_in.bytes + line.bytes)) == fills_in(log_in(found)) + [fill]
     }
   } by {
-    entries.fills_add_up(found, lead_in, line)
+    entries.log_grows_with_file(found, lead_in.bytes + line.bytes)
+    entries.fills_add_up(log_in(found), lead_in, line)
   }
 
   turn.add(lead_in)
@@ -158,7 +159,7 @@ fn add_entry(edit turn: io.Appender, fill: Fill) fails DamagedLog | io.Error {
 fn read_ends(file: io.File, size: Size) -> List<u8> fails io.Error {
   claim every found: List<u8> {
     if succeeds and found.size == size and io.holds(file.name, found) {
-      entries.last_line(result) == entries.last_line(found)
+      last_line(log_in(result)) == last_line(log_in(found))
     }
   }
 
@@ -166,12 +167,13 @@ fn read_ends(file: io.File, size: Size) -> List<u8> fails io.Error {
   if ending.size == size { return ending }
   start = read_start(file, size)
   prove every found: List<u8> {
-    if found.ends_with(ending) { entries.last_line(found) == entries.last_line(ending) }
+    if found.ends_with(ending) { last_line(log_in(found)) == last_line(ending) }
   } by {
     // The ending has a newline, so the last line starts inside it.
     entries.last_line_is_in_ending(found[..max(found.size - ending.size, 0)], ending)
   }
 
+  proof entries.last_line_is_in_ending(start, ending)
   start + ending
 }
 

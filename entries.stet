@@ -21,6 +21,23 @@ pub DamagedLog is Shown {
   }
 }
 
+// An editor may start the file with a byte order mark, which is no part of its first line.
+const bom = "\u{feff}"
+
+fn without_bom(file: [u8]) -> [u8] {
+  claim result == log_in(file)
+
+  var log = file
+  while log.starts_with(bom) {
+    invariant log_in(log) == log_in(file)
+    decreases log.size
+
+    log = log[bom.size..]
+  }
+
+  log
+}
+
 // A torn entry that kept its newline gets its mark on the next line, and that may be torn too. So
 // lines that hold only marks are told apart from those that hold more.
 type Line = entry(Fill) | blank | torn_entry | marked_entry | torn_mark | mark | damaged
@@ -71,20 +88,22 @@ pub fn line_for(fill: Fill) -> Text {
   claim result.bytes == json.encode(fill).bytes + ['\n']
   claim result.bytes.find('\n') == result.size - 1
   claim fills_in(result) == [fill]
+  claim result.bytes[0] == '{'
 
   // The log can't be rewritten, so a line that wouldn't read back must never get into it.
   entry = json.encode(fill)
-  if fill_in(entry) != fill { panic("an entry reads back as its fill") }
+  if fill_in(entry) != fill or entry[0] != '{' { panic("an entry is an object that reads back") }
   entry + "\n"
 }
 
 // Returns what to add to the log before another entry can follow it, which is usually nothing.
-// `log` may leave out what lies between its first line and an ending that `is_enough`.
+// `file` may leave out what lies between its first line and an ending that `is_enough`.
 //
 // It fails if that doesn't look like a fill log, so that a wrong path can't spoil another file.
-pub fn lead_in(log: [u8]) -> Text fails DamagedLog {
-  claim if succeeds { closes(result, last_line(log)) }
+pub fn lead_in(file: [u8]) -> Text fails DamagedLog {
+  claim if succeeds { closes(result, last_line(log_in(file))) }
 
+  log = without_bom(file)
   if not ends_torn(log) {
     return if log.is_empty() or log.ends_with("\n") { "" } else { "\n" }
   }
@@ -135,14 +154,15 @@ pub fn is_enough(ending: [u8]) -> Bool {
 }
 
 // Returns one cylinder's fills, in the order that they were logged.
-pub fn fills_of(serial: Str, log: [u8]) -> List<Fill> fails DamagedLog {
+pub fn fills_of(serial: Str, file: [u8]) -> List<Fill> fails DamagedLog {
   claim if succeeds {
-    result == fills_in(log).filter(fill => fill.serial == serial)
+    result == fills_in(log_in(file)).filter(fill => fill.serial == serial)
   }
 
-  claim if succeeds { skips_only_tears(log.parts('\n')) }
-  claim if fails damage { points_at_bad_line(damage, log) }
+  claim if succeeds { skips_only_tears(log_in(file).parts('\n')) }
+  claim if fails damage { points_at_bad_line(damage, log_in(file)) }
 
+  log = without_bom(file)
   var fills = List<Fill>(), line_number = 0, unread = log.size
   var unmarked_tear: Int? = none
   spec lines = log.parts('\n')
@@ -184,6 +204,11 @@ pub fn fills_of(serial: Str, log: [u8]) -> List<Fill> fails DamagedLog {
 }
 
 // The format again, for claims.
+
+// What a file holds after any byte order marks at its start.
+pub spec fn log_in(file: [u8]) -> [u8] {
+  if file.starts_with([0xef, 0xbb, 0xbf]) { log_in(file[3..]) } else { file }
+}
 
 pub spec fn is_one_entry(added: [u8], line: [u8]) -> Bool {
   added == line or added == "\n".bytes + line or added == "\{unfinished}\n".bytes + line

@@ -164,9 +164,9 @@ pub fn Shop.fills_of(self, serial: Str) -> List<Fill> fails DamagedLog | io.Erro
   claim Files.read_log.calls.size == 1
   claim if succeeds {
     any Files.read_log returned answer {
-      answer is :ok(log)
-        and result == entries.fills_in(log).filter(fill => fill.serial == serial)
-        and entries.skips_only_tears(log.parts('\n'))
+      answer is :ok(file)
+        and result == entries.fills_in(entries.log_in(file)).filter(fill => fill.serial == serial)
+        and entries.skips_only_tears(entries.log_in(file).parts('\n'))
     }
   }
 
@@ -174,7 +174,7 @@ pub fn Shop.fills_of(self, serial: Str) -> List<Fill> fails DamagedLog | io.Erro
   claim if fails io.Error(_) { (Files.read_log never returned :ok(_)) }
   claim if fails DamagedLog(damage) {
     any Files.read_log returned answer {
-      answer is :ok(log) and entries.points_at_bad_line(damage, log)
+      answer is :ok(file) and entries.points_at_bad_line(damage, entries.log_in(file))
     }
   }
 
