@@ -280,6 +280,14 @@ test "two columns of test dates are refused, since either might be the old one" 
   expect parse("{names}\nA,207,2024-01-01,2019-01-01") fails BadRegister { line_number: 1, .. }
 }
 
+test "columns with only spaces or tabs for names are unnamed, but two notes are refused" {
+  blank = each("", " ", "\t")
+  text = "serial,working_pressure,last_test,{blank},{blank}\nA,207,2024-03-15,{blank},{blank}\n"
+  expect parse(text) == parse("{header}A,207,2024-03-15\n")
+  expect problem_with("serial,working_pressure,last_test,note, Note\nA,207,2024-03-15, , \n")
+    == "1: two columns have the same name"
+}
+
 test "a row with only some of its cells isn't skipped as empty" {
   row = each("A,,", ",207,", ",,2024-01-01", "A,,2024-01-01")
   expect parse(header + row) fails BadRegister { line_number: 2, .. }
