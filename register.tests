@@ -288,6 +288,40 @@ test "columns with only spaces or tabs for names are unnamed, but two notes are 
     == "1: two columns have the same name"
 }
 
+table OwnName | typed: Str | meant: Str {
+  unnamed     | ""         | ""
+  note        | "note"     | "note"
+  loud_note   | "NOTE"     | "note"
+  commas      | "a,,b"     | "a,,b"
+  spaced      | "a, ,b"    | "a, ,b"
+}
+
+data OwnColumn { name: OwnName, inside: Padding, layout: CellLayout, is_first: Bool }
+
+test "a header is refused just if two columns share a name, however it's spaced and quoted" (
+  columns: List<OwnColumn>,
+  has_empty_row_first: Bool,
+) {
+  var names: List<Text> = ["serial", "working_pressure", "last_test"]
+  var cells: List<Text> = ["A", "207", "2024-03-15"]
+  for OwnColumn { name, inside, layout, is_first } in columns {
+    quote = if layout.is_quoted or name.typed.has(',') { `"` } else { "" }
+    at = if is_first { 0 } else { names.size }
+    cell = "{quote}{inside.spaces}{name.typed}{quote}"
+    names.insert(at, "{layout.before.spaces}{cell}{layout.after.spaces}")
+    cells.insert(at, "x")
+  }
+
+  (start, line_number) = if has_empty_row_first { (" , \n", 2) } else { ("", 1) }
+  text = "{start}{names.join(",")}\n{cells.join(",")}\n"
+  meant = columns.map(column => column.name.meant).filter(name => not name.is_empty())
+  if meant.any(name => meant.count(other => other == name) > 1) {
+    expect problem_with(text) == "{line_number}: two columns have the same name"
+  } else {
+    expect parse(text) == parse("{header}A,207,2024-03-15")
+  }
+}
+
 test "a row with only some of its cells isn't skipped as empty" {
   row = each("A,,", ",207,", ",,2024-01-01", "A,,2024-01-01")
   expect parse(header + row) fails BadRegister { line_number: 2, .. }
