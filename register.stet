@@ -54,8 +54,7 @@ fn read_rows(text: Str, with_inspections: Bool, with_cleanings: Bool) -> List<Cy
   claim if succeeds { has_unique_serials(result) }
 
   strict = one_row_per_line(csv.repair(text, ',', csv.Leniency { trim_around_quotes: true }))
-  var reader = csv.named_reader(strict, ',')
-  reader.rename_columns(name => name.trim().lower_ascii())
+  var reader = csv.named_reader(tidy_header(strict), ',')
   require_columns(csv.column_names<Cylinder>(), reader)
   if with_inspections { require_columns(csv.column_names<VisualColumn>(), reader) }
   if with_cleanings { require_columns(csv.column_names<CleaningColumn>(), reader) }
@@ -126,4 +125,19 @@ fn one_row_per_line(text: Str) -> Text {
   }
 
   rows
+}
+
+// Trims the column names, and puts them in lower case. `rename_columns` would be too late, since a
+// named reader has by then refused two names that are the same spaces.
+fn tidy_header(rows: Str) -> Text {
+  var reader = csv.reader(rows, ',')
+  if not reader.next() { return rows }
+
+  var after_header = rows
+  for _ in 0..reader.line { after_header = after_header.cut('\n').1 else "" }
+
+  // The empty lines before the header stay, so that each row keeps its line number.
+  var tidied = "\n".repeat(reader.line - 1)
+  csv.add_exact_row(edit tidied, reader.row.map(name => name.trim().lower_ascii()), ',')
+  tidied + after_header
 }
