@@ -170,6 +170,20 @@ test "a log whose folder has gone isn't listed as having no fills" {
   expect on_drive.fills_of("AL-1001") fails io.Error { reason: :missing, .. }
 }
 
+test "an empty path isn't a log with no fills" {
+  expect Shop { ..shop(), log: "" }.fills_of("AL-1001") fails io.Error { .. }
+}
+
+test "a log in the working folder has no fills yet, unless that folder has been removed" {
+  log: Path = if each(false, true) { "fills.jsonl" } else { "./fills.jsonl" }
+  here = Shop { ..shop(), log }
+  expect here.fills_of("AL-1001").is_empty()
+
+  here.record(good_fill())
+  io.remove_tree("/here")
+  expect here.fills_of("AL-1001") fails io.Error { reason: :missing, .. }
+}
+
 // Each of these leads to usb/shop/fills.jsonl.
 fn any_route_to_log() -> Path {
   name = "fills.jsonl"
