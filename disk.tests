@@ -184,6 +184,44 @@ test "a log in the working folder has no fills yet, unless that folder has been 
   expect here.fills_of("AL-1001") fails io.Error { reason: :missing, .. }
 }
 
+test "however a missing log is named, it's listed as empty just if a fill could start it" {
+  io.make_folders("usb")
+  io.make_folders("/shop")
+  io.save("/shop/cylinders.csv", register)
+  file_details.make_symlink("/here/usb", "/shop/drive")
+  name = "fills.jsonl"
+  folder: Path = "."
+  routes: List<Path> = [
+    "",
+    "fills.jsonl",
+    "fills.jsonl/",
+    "./fills.jsonl",
+    ".//fills.jsonl",
+    "{folder}/{name}",
+    "usb/fills.jsonl",
+    "usb/../fills.jsonl",
+    "/fills.jsonl",
+    "/here/fills.jsonl",
+    "/shop/fills.jsonl",
+    "/shop/drive/{name}",
+  ]
+
+  match each(0..3) {
+    0 => {}
+    1 => io.remove_tree("usb")
+    else => io.remove_tree("/here")
+  }
+
+  unused = Shop { register: "/shop/cylinders.csv", log: routes[each(0..routes.size)] }
+  listed = unused.fills_of("AL-1001") catch io.Error(_) {
+    expect unused.record(good_fill()) fails io.Error { .. }
+    return
+  }
+
+  expect listed.is_empty()
+  unused.record(good_fill())
+}
+
 // Each of these leads to usb/shop/fills.jsonl.
 fn any_route_to_log() -> Path {
   name = "fills.jsonl"
