@@ -31,7 +31,7 @@
 - Two identical fills are two entries.
 - The register is read afresh for each call. One bad row, or a serial that's listed twice, fails every call that reads it until it's mended. While a rule is on, a bad date in its column does too, even for a call that doesn't need that date.
 - The register's column names may be in any case. Spaces and tabs around its cells are ignored, and so are rows that have only spaces and commas.
-- A missing register is an error, but a missing log has no fills. The log's folder has to exist, and a listing or a fill also fails if the log's name is a link to nothing.
+- A missing register is an error, but a missing log has no fills. The log's folder has to exist, even if it's the working folder, and a listing or a fill also fails if the log's name is a link to nothing.
 - A cylinder's fills are still listed after it has left the register.
 - A damaged line anywhere in the log fails every listing. It stops new fills only if no entry or mark comes after it, or if it's the first line and the log ends torn. That also keeps a wrong path from spoiling a file such as the register or a spreadsheet.
 - A line is taken for torn only if it looks like what a crash leaves: the start of one entry, perhaps with its first bytes or whole sectors turned to NUL bytes, and then pieces of marks. Only a mark may follow it, so a second torn entry is damage.

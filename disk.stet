@@ -1,6 +1,7 @@
 // The register and the log as real files.
 
 import backoff
+import file_details
 import io
 import system { Disk }
 import ./entries { DamagedLog, fills_in, last_line, log_in }
@@ -97,16 +98,19 @@ fn pause(log: Path, tries: Int) fails io.Error {
   }
 }
 
-// Whether a missing log may be on a drive that's away, and so have fills. That's if its folder is
-// missing too, or its name is a link.
+// Whether a missing log may be somewhere else, such as on a drive that's away, and so have fills.
+// That's if its folder is missing too, its name is a link, or the path has no name.
 fn is_out_of_reach(log: Path) -> Bool fails io.Error {
-  if is_link(log) { return true }
+  if log.name() is none or is_link(log) { return true }
 
-  // Unlike a `stat` of the folder, this is allowed to a program whose limits list only the log.
-  folder_end = log.encoded().find_last('/') else return false
-  if folder_end == 0 { return false }  // The root is always there.
-  match Disk.open_above(:path(log), folder_end) {
-    :ok(_) | :failed(:denied) => false
+  last_slash = log.encoded().find_last('/')
+  if last_slash == 0 { return false }  // The root is always there.
+
+  // Unlike a `stat` of the folder, this is allowed to a program whose limits list only the log. At
+  // 0 it opens the working folder, which works even once that's been removed and has no links.
+  match Disk.open_above(:path(log), last_slash else 0) {
+    :ok(folder) => file_details.metadata_of(io.File.of(folder, log.display())).links == 0
+    :failed(:denied) => false
     :failed(:missing) => true
     :failed(reason) => fail io.error(log, reason)
   }
