@@ -1,18 +1,28 @@
 #!/usr/bin/env python3
 """Runs the built demo on a real disk, with files that other programs wrote."""
 
+import fcntl
 import io
 import pathlib
 import shutil
 import subprocess
 import tarfile
 import tempfile
+import time
 import zipfile
 
 ENTRY = (
     '{"date":"2027-01-07","serial":"AL-1001","planned_oxygen":32.0,"analyzed_oxygen":32.4,'
     '"pressure":200,"filled_by":"Ann"}\n'
 )
+
+LISTER = """import fills { Shop }
+
+fn main() {
+  shop = Shop { register: "cylinders.csv", log: "fills.jsonl" }
+  Console.print("{shop.fills_of("A").size} fills")
+}
+"""
 
 
 def zip_of(count):
@@ -51,6 +61,34 @@ with tempfile.TemporaryDirectory() as folder:
     assert run_demo().stdout.count("AL-1001 got") == 3
     assert log.read_text() == before + "{unfinished}\n" + ENTRY
 
+    # So is a log that an editor left with just a byte order mark, once it has a fill.
+    log.write_bytes(b"\xef\xbb\xbf")
+    assert run_demo().stdout.count("AL-1001 got") == 1
+    assert log.read_bytes() == b"\xef\xbb\xbf" + ENTRY.encode()
+
+    # A link to nothing starts no log. Once its file is made, programs record through it at once.
+    drive = pathlib.Path(folder, "usb")
+    drive.mkdir()
+    log.unlink()
+    log.symlink_to("usb/fills.jsonl")
+    run = run_demo()
+    assert run.returncode == 1 and "no such file" in run.stderr and not any(drive.iterdir()), run
+    (drive / "fills.jsonl").touch()
+    runs = [subprocess.Popen([demo], cwd=folder, stdout=subprocess.DEVNULL) for _ in range(20)]
+    assert [run.wait(timeout=60) for run in runs] == [0] * 20
+    assert log.read_text() == ENTRY * 20
+
+    # Nor does a fill start one if it's waiting for another writer when the drive goes away.
+    with open(log, "a") as held:
+        fcntl.flock(held, fcntl.LOCK_EX)
+        waiting = subprocess.Popen(
+            [demo], cwd=folder, stdout=subprocess.DEVNULL, stderr=subprocess.PIPE, text=True
+        )
+        time.sleep(0.5)
+        (drive / "fills.jsonl").rename(pathlib.Path(folder, "away.jsonl"))
+    assert "no such file" in waiting.communicate(timeout=60)[1] and not any(drive.iterdir())
+    log.unlink()
+
     # A file of another kind is left alone.
     others = [zip_of(count) for count in range(60)]
     others += [(ENTRY * 3).encode(name) for name in ["utf-16", "utf-16-le", "utf-16-be", "utf-32"]]
@@ -85,3 +123,17 @@ with tempfile.TemporaryDirectory() as folder:
         for first, tested in [(3, "2021-12-31"), (1, "2022-01-01"), (0, "2022-01-07")]
         for number in range(first, 50_000, 5)
     ]
+
+    # The demo would stop at its register if its folder were removed, so this program only lists.
+    source, lister = pathlib.Path("tmp/lister.stet"), pathlib.Path(folder, "lister")
+    source.parent.mkdir(exist_ok=True)
+    source.write_text(LISTER)
+    subprocess.run(["stet", "build", source, "--dev", "-o", lister], check=True)
+    source.unlink()
+    shop = pathlib.Path(folder, "shop")
+    shop.mkdir()
+    script = '"$0" && rmdir ../shop && "$0"'
+    run = subprocess.run(
+        ["sh", "-c", script, lister], cwd=shop, capture_output=True, text=True, timeout=60
+    )
+    assert run.returncode == 1 and run.stdout == "0 fills\n" and "no such file" in run.stderr, run
