@@ -1,7 +1,7 @@
 # Notes
 
 ## Open questions
-1. Should a cleaning count if it's dated within the month of a test that's given only as a month? The ticket doesn't say. The test may have come after the cleaning and dirtied the cylinder, so by rule 7 it doesn't count, unless it's on the month's last day. A cylinder that was tested and cleaned in one visit therefore gets no rich fill until its test's true day is written, or it's cleaned again after that month.
+1. Is rule 13 kept closely enough? A fill looks at the link just before each try at opening the log, but Stet has no way to open a log for appending that won't create it. A file that vanishes in the instant between those two steps is still created afresh. To close that, the package would have to do its own locking and appending.
 
 ## Rules that must always hold
 1. No cylinder is filled on or after the day that its test expires.
@@ -31,6 +31,7 @@
 - Two identical fills are two entries.
 - The register is read afresh for each call. One bad row, or a serial that's listed twice, fails every call that reads it until it's mended. While a rule is on, a bad date in its column does too, even for a call that doesn't need that date.
 - The register's column names may be in any case. Spaces and tabs around its cells are ignored, and so are rows that have only spaces and commas.
+- A bad register is reported at its first fault. So an earlier bad row, or an earlier fault on the same line, is given in place of a line break inside quotes.
 - A missing register is an error, but a missing log has no fills. The log's folder has to exist, even if it's the working folder, and a listing or a fill also fails if the log's name is a link to nothing.
 - A cylinder's fills are still listed after it has left the register.
 - A damaged line anywhere in the log fails every listing. It stops new fills only if no entry or mark comes after it, or if it's the first line and the log ends torn. That also keeps a wrong path from spoiling a file such as the register or a spreadsheet.
