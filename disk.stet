@@ -177,7 +177,6 @@ fn read_ends(file: io.File, size: Size) -> List<u8> fails io.Error {
     entries.last_line_is_in_ending(found[..max(found.size - ending.size, 0)], ending)
   }
 
-  proof entries.last_line_is_in_ending(start, ending)
   start + ending
 }
 

@@ -29,7 +29,6 @@ fn without_bom(file: [u8]) -> [u8] {
 
   var log = file
   while log.starts_with(bom) {
-    invariant log_in(log) == log_in(file)
     decreases log.size
 
     log = log[bom.size..]

@@ -7,12 +7,10 @@ pub proof fn last_line_is_in_ending(before: [u8], ending: [u8]) {
   claim last_line(log_in(before + ending)) == last_line(ending)
 
   at = ending.find_or_end('\n')
-  prove before + ending == (before + ending[..at]) + ending[at..]
   log_grows_with_file(before + ending[..at], ending[at..])
 
   // Splitting at that newline leaves all of `before` in earlier lines.
   parts_join(log_in(before + ending[..at]), '\n', ending[at + 1..])
-  parts_join(ending[..at], '\n', ending[at + 1..])
 }
 
 // An ASCII byte can neither start a byte order mark nor complete one.
@@ -20,10 +18,7 @@ pub proof fn log_grows_with_file(file: [u8], added: [u8]) {
   require added.size > 0 and added[0] < 0x80
   claim log_in(file + added) == log_in(file) + added
 
-  if file.starts_with([0xef, 0xbb, 0xbf]) {
-    prove (file + added)[3..] == file[3..] + added
-    log_grows_with_file(file[3..], added)
-  }
+  if file.starts_with([0xef, 0xbb, 0xbf]) { log_grows_with_file(file[3..], added) }
 }
 
 proof fn fills_join(before: [u8], after: [u8]) {
@@ -60,7 +55,6 @@ pub proof fn fills_add_up(log: [u8], lead_in: [u8], added: [u8]) {
     fills_join(log, added)
   } else if log.find_last('\n') is some(at) {
     prove log == log[..at] + ['\n'] + log[at + 1..]
-    fills_join(log[..at], added)
   } else {
     // A log with no newline is a single line.
     parts_one(log, '\n')
