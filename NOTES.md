@@ -14,7 +14,7 @@
 8. A check finds no reason exactly when the same fill, analyzed as planned and with a named filler, wouldn't be refused. Checking changes no file.
 9. A cylinder that's refused for its test, its inspection or a recorded cleaning is on that day's service list for it.
 10. A test that's given as a month never expires later than it would if its true day were written.
-11. A register that has only full dates, and no line break inside quotes, gives the same answers as it did before months were allowed.
+11. A register that has only full dates gives the same answers as it did before months were allowed, unless it has a line break inside quotes, or column names that are only spaces or tabs.
 12. Every row of the register that isn't empty is one line and one cylinder, with that line's own serial, pressure and test, or else the register is refused.
 13. Recording never starts a new log through a link to nothing.
 
