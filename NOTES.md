@@ -20,6 +20,7 @@
 - A hydrostatic test isn't an inspection, and doesn't cancel one.
 - The working pressure has no allowance for a hot fill or a "+" rating.
 - A fill's date isn't compared with earlier entries, so a backdated fill can pass in a cylinder that has since expired. The register has only the last test, inspection and cleaning, so a fill from before one that it needs can't be entered late.
+- A fill that waits for another writer is judged by the register as it was before the wait.
 - Two identical fills are two entries.
 - A cylinder's fills are still listed after it has left the register.
 
@@ -27,6 +28,7 @@
 - It's read afresh for each call. One bad row, or a serial that's listed twice, fails every call that reads it until it's mended. While a rule is on, a bad date in its column does too, even for a call that doesn't need that date.
 - Only its first fault is reported. So an earlier bad row, or an earlier fault on the same line, is given in place of a line break inside quotes.
 - Its column names may be in any case. Spaces and tabs around its cells are ignored, and so are rows that have only spaces and commas.
+- A register that was cut short can pass for whole, if it ends after a row or a full date has been cut to a month.
 - Rows for `AL-1001`, `al-1001` and `AL-1001` with a no-break space after it are three cylinders. They could disagree without being reported as listed twice.
 
 ### The log
