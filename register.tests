@@ -431,3 +431,57 @@ test "ditto marks don't give a cylinder the next one's inspection or cleaning" {
     ..,
   }
 }
+
+test "a byte order mark, empty rows and quoted names change no line number" {
+  start = "\u{feff}\n , \n\"Serial\", \"Working_Pressure\",\"Last_Test\"\n\n"
+  expect problem_with(start + `"A","0","2024-03"`) == "5: working_pressure: must be at least 1"
+  expect parse(start + `"A","207","2024-03"`) == parse("{header}A,207,2024-03")
+}
+
+test "a register whose lines end in CR alone is refused" {
+  text = "{header}A,207,2024-03-15\n".replace("\n", "\r")
+  expect problem_with(text) == "1: a CR isn't followed by an LF"
+}
+
+test "a register of only empty rows lacks its columns at line 1" {
+  expect problem_with(each("\n\n\n", " ,\n,\n ", "\u{feff}\n\n"))
+    == "1: the column serial is missing"
+}
+
+test "a row of blank quoted cells is skipped, but only below the header and at its width" {
+  expect parse(header + `""," ",""`).is_empty()
+  expect problem_with(header + `"",""`)
+    == "2: a row has a different number of cells than the header"
+  expect problem_with("\"\",\"\",\"\"\n{header}") == "1: the column serial is missing"
+}
+
+test "of several bad cells in a row, the leftmost is reported" {
+  expect problem_with("last_test,serial,working_pressure\nnever,,0") == "2: {bad_test}"
+  expect problem_with("working_pressure,serial,last_test\n0,,{each("never", "2024-03")}")
+    == "2: working_pressure: must be at least 1"
+}
+
+test "the inspection's column is judged before the cleaning's, and each only if its rule is on" {
+  text = "serial,working_pressure,last_test,last_visual,oxygen_cleaned\nA,207,2024-03,soon,yes\n"
+  expect parse(text, with_inspections: true, with_cleanings: true) fails BadRegister {
+    line_number: 2,
+    problem: "last_visual: must be a date, such as 2026-01-02",
+  }
+
+  expect parse(text, with_cleanings: true) fails BadRegister {
+    line_number: 2,
+    problem: "oxygen_cleaned: must be a date, such as 2026-01-02",
+  }
+
+  without_columns = "{header}A,207,2024-03\n"
+  expect parse(text) == parse(without_columns)
+  expect parse(without_columns, with_inspections: true, with_cleanings: true) fails BadRegister {
+    line_number: 1,
+    problem: "the column last_visual is missing",
+  }
+}
+
+test "a row may be of any length" {
+  row = row_with_note(["A", "207", "2024-03"], 3, "x".repeat(1 << 20))
+  expect parse(header_with_note(3) + row) == parse("{header}A,207,2024-03")
+}
