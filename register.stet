@@ -10,9 +10,9 @@ pub BadRegister is Shown {
   fn text(self) -> Text { "line {@line_number} of the cylinder register: {@problem}" }
 }
 
-// The other cells of a row whose test is given as a month.
-data StampedRow { serial: Serial, working_pressure: Pressure }
-StampedRow is csv.Csv
+// The columns that every register has.
+data Row { serial: Serial, working_pressure: Pressure, last_test: LastTest }
+Row is csv.Csv { is_saved = true }
 
 // Each of these columns is read only while its rule is on.
 data VisualColumn { last_visual: Date? }
@@ -20,6 +20,31 @@ VisualColumn is csv.Csv
 
 data CleaningColumn { oxygen_cleaned: Date? }
 CleaningColumn is csv.Csv
+
+type LastTest = day(Date) | month(YearMonth)
+
+LastTest is Shown, FromText {
+  misfit = "must be a date, such as 2026-01-02, or a month, such as 2026-01"
+
+  fn text(self) -> Text {
+    match self {
+      :day(date) => "{date}"
+      :month(stamp) => "{stamp}"
+    }
+  }
+
+  fn read(cell: Str) -> LastTest? {
+    if YearMonth.read(cell) is some(stamp) { return :month(stamp) }
+    :day(try Date.read(without_midnight(cell)))
+  }
+}
+
+// A spreadsheet may put midnight after a date, which csv allows in the other columns of dates too.
+fn without_midnight(cell: Str) -> Str {
+  (time, fraction) = cell.cut('.')
+  if fraction is some(digits) and not digits.trim_chars("0").is_empty() { return cell }
+  time.strip_suffix(" 00:00:00") else time.strip_suffix("T00:00:00") else cell
+}
 
 // Returns the cylinders in the register's order. One bad row fails it all, since a row that was
 // skipped would be missing from the cylinders that are due for testing.
@@ -30,114 +55,132 @@ pub fn parse(
 ) -> List<Cylinder> fails BadRegister {
   claim if succeeds { has_unique_serials(result) }
 
-  read_rows(text, with_inspections, with_cleanings) catch e {
-    fail match e {
-      BadRegister(bad) => bad
-      csv.ParseError(bad) => BadRegister { line_number: bad.line, problem: in_words(bad.kind) }
-      csv.RecordError(bad) => BadRegister {
-        line_number: bad.line,
-        problem: "{bad.column}: {bad.message}",
-      }
+  {
+    // Each row has to be one line. CSV takes all that's between two quotes for one cell, even if
+    // they were meant as ditto marks, so a cylinder could be hidden or get another's test. So
+    // reading stops at a line break in quotes, and unless it has met an earlier fault, that quote
+    // is reported as unclosed.
+    rows = tidy(before_line_break_in_quotes(csv.repair(text, ',', spaces_around_quotes)))
+    read_cylinders(rows, with_inspections, with_cleanings)
+  } catch e {
+    (line_number, problem): (Int, Text) = match e {
+      csv.ParseError { line, kind: :unclosed_quote } =>
+        (line, "a quote isn't closed, and a cell must fit on one line")
+      csv.ParseError { line, kind } => (line, "{kind.message()}")
+      csv.RecordError { line, column, message, .. } => (line, "{column}: {message}")
+      BadRegister(bad) => fail bad
+    }
+
+    fail BadRegister { line_number, problem }
+  }
+}
+
+const spaces_around_quotes = csv.Leniency { trim_around_quotes: true }
+
+// Returns all of the text if no LF or CR is inside quotes.
+fn before_line_break_in_quotes(text: Str) -> Str {
+  var line_start = 0
+  for line in text.split('\n') {
+    before_break = line.cut('\r').0
+    if before_break.count(`"`) % 2 == 1 { return text[..line_start + before_break.size] }
+    line_start += line.size + 1
+  }
+
+  text
+}
+
+// Clears the empty rows, and puts the column names in their plain form. Every line keeps its
+// number.
+fn tidy(text: Str) -> Text fails csv.ParseError {
+  var tidied = "", names = List<Text>()
+  tidied.reserve(text.size)
+  for line in text.split('\n') {
+    if is_empty_row(line, column_count: names.size) {
+      tidied.add("\n")
+    } else if names.is_empty() {
+      // It's read with the cleared lines above it, so that a fault gets this line's number.
+      names = column_names("{tidied}{line}\n")
+      csv.add_exact_row(edit tidied, names, ',')
+    } else {
+      tidied.add(line)
+      tidied.add("\n")
     }
   }
+
+  tidied
 }
 
-fn in_words(kind: csv.ErrorKind) -> Text {
-  if kind is :unclosed_quote {
-    return "a quote isn't closed, and a cell must fit on one line"
+// A row is empty if its cells are all blank. If any of them is in quotes, it also has to be a valid
+// row, with a cell for each column.
+fn is_empty_row(line: Str, column_count: Size) -> Bool {
+  row = line.trim_suffix("\r")
+  if not row.split(',').all(cell => unquoted(cell).is_blank()) { return false }
+  not row.has('"') or (row.count(",") + 1 == column_count and not row.has('\r'))
+}
+
+fn unquoted(cell: Str) -> Str {
+  if cell.size >= 2 and cell[0] == '"' and cell[cell.size - 1] == '"' {
+    cell[1..cell.size - 1]
+  } else {
+    cell
   }
-
-  "{kind.message()}"
 }
 
-fn read_rows(text: Str, with_inspections: Bool, with_cleanings: Bool) -> List<Cylinder> {
+// Names may be in any case, with spaces around them. `rename_columns` would be too late for this,
+// since a named reader has by then refused two names that are the same spaces.
+fn column_names(header: Str) -> List<Text> fails csv.ParseError {
+  var reader = csv.reader(header, ',')
+  _ = reader.next()
+  reader.row.map(name => name.trim().lower_ascii())
+}
+
+fn read_cylinders(text: Str, with_inspections: Bool, with_cleanings: Bool) -> List<Cylinder> {
   claim if succeeds { has_unique_serials(result) }
 
-  strict = one_row_per_line(csv.repair(text, ',', csv.Leniency { trim_around_quotes: true }))
-  var reader = csv.named_reader(tidy_header(strict), ',')
-  require_columns(csv.column_names<Cylinder>(), reader)
-  if with_inspections { require_columns(csv.column_names<VisualColumn>(), reader) }
-  if with_cleanings { require_columns(csv.column_names<CleaningColumn>(), reader) }
+  var reader = csv.named_reader(text, ',')
+  require_columns<Row>(reader)
+  if with_inspections { require_columns<VisualColumn>(reader) }
+  if with_cleanings { require_columns<CleaningColumn>(reader) }
 
-  options = csv.RecordOptions { trim_cells: true }
   var cylinders = List<Cylinder>(), serials = Set<Text>()
   while reader.next() {
     invariant every cylinder in cylinders { serials.has(cylinder.serial) }
 
-    if reader.row.all(cell => cell.is_blank()) { continue }
-    var cylinder = read_cylinder(reader, options)
-    if with_inspections {
-      cylinder.last_visual = reader.decode<VisualColumn>(options).last_visual
-    }
-
-    if with_cleanings {
-      cylinder.oxygen_cleaned = reader.decode<CleaningColumn>(options).oxygen_cleaned
-    }
+    cylinder = read_cylinder(reader, with_inspections, with_cleanings)
 
     // Two rows could disagree about the test date, and either might be the wrong one.
-    if serials.has(cylinder.serial) {
+    if not serials.add(cylinder.serial) {
       fail BadRegister { line_number: reader.line, problem: "{cylinder.serial} is listed twice" }
     }
 
-    serials.add(cylinder.serial)
     cylinders.push(cylinder)
   }
 
   cylinders
 }
 
-// The spaces that csv ignores around a cell.
-const padding = ascii_set(" \t")
-
-fn read_cylinder(reader: csv.Reader, options: csv.RecordOptions) -> Cylinder {
-  last_test = reader.get("last_test") else panic("that column is required")
-  if YearMonth.read(last_test.trim_chars(padding)) is some(stamp) {
-    StampedRow { serial, working_pressure } = reader.decode<StampedRow>(options)
-    return Cylinder.stamped(serial, working_pressure, stamp)
-  }
-
-  reader.decode<Cylinder>(options) catch csv.RecordError { column: "last_test", .. } {
-    fail BadRegister {
-      line_number: reader.line,
-      problem: "last_test: must be a date, such as 2026-01-02, or a month, such as 2026-01",
-    }
-  }
-}
-
-fn require_columns(names: [Text], reader: csv.Reader) fails BadRegister {
-  if names.first_where(name => not reader.names.has(name)) is some(name) {
+fn require_columns<Columns: csv.Csv>(reader: csv.Reader) fails BadRegister {
+  if csv.column_names<Columns>().first_where(name => not reader.names.has(name)) is some(name) {
     fail BadRegister { line_number: reader.line, problem: "the column {name} is missing" }
   }
 }
 
-// CSV takes all that's between two quotes for one cell, even if they were meant as ditto marks, so
-// a cylinder could be hidden or get another's test. This ends the text at the first line break
-// that's inside quotes. The reader then refuses that line, unless it has refused an earlier one.
-fn one_row_per_line(text: Str) -> Text {
-  var rows = ""
-  for line in text.split('\n') {
-    before_break = line.cut('\r').0
-    if before_break.count(`"`) % 2 == 1 { return rows + before_break }
-
-    // The reader skips a line that has nothing on it, but wants any other to be the header's width.
-    if not line.split(',').all(cell => cell.is_blank()) { rows.add(line) }
-    rows.add("\n")
+fn read_cylinder(reader: csv.Reader, with_inspections: Bool, with_cleanings: Bool) -> Cylinder
+    fails csv.RecordError {
+  options = csv.RecordOptions { trim_cells: true }
+  Row { serial, working_pressure, last_test } = reader.decode<Row>(options)
+  var cylinder = match last_test {
+    :day(date) => Cylinder { serial, working_pressure, last_test: date }
+    :month(stamp) => Cylinder.stamped(serial, working_pressure, stamp)
   }
 
-  rows
-}
+  if with_inspections {
+    cylinder.last_visual = reader.decode<VisualColumn>(options).last_visual
+  }
 
-// Trims the column names, and puts them in lower case. `rename_columns` would be too late, since a
-// named reader has by then refused two names that are the same spaces.
-fn tidy_header(rows: Str) -> Text {
-  var reader = csv.reader(rows, ',')
-  if not reader.next() { return rows }
+  if with_cleanings {
+    cylinder.oxygen_cleaned = reader.decode<CleaningColumn>(options).oxygen_cleaned
+  }
 
-  var after_header = rows
-  for _ in 0..reader.line { after_header = after_header.cut('\n').1 else "" }
-
-  // The empty lines before the header stay, so that each row keeps its line number.
-  var tidied = "\n".repeat(reader.line - 1)
-  csv.add_exact_row(edit tidied, reader.row.map(name => name.trim().lower_ascii()), ',')
-  tidied + after_header
+  cylinder
 }

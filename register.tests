@@ -357,6 +357,30 @@ test "a full date may have a spreadsheet's midnight after it" {
   expect parse("{header}A,207,2024-03-15 00:00:00") == parse("{header}A,207,2024-03-15")
 }
 
+test "a test's full date is read in just the forms that an inspection's is" {
+  time_of_day = each("", "00:00:00", "00:00", "00:00:01", "00:00:00Z", "00:00:00 00:00:00")
+  cell =
+    "2024-03-15" + each("", " ", "T", "t") + time_of_day + each("", ".", ".000", ".010", ".0.0")
+  inspected = parse("{visual_header}A,207,2024-03,{cell}", with_inspections: true) catch _ {
+    expect problem_with("{header}A,207,{cell}") == "2: {bad_test}"
+    return
+  }
+
+  expect parse("{header}A,207,{cell}")[0].last_test == inspected[0].last_visual
+}
+
+test "a cylinder that's written as CSV has the register's columns, and a month's first day" {
+  var writer = csv.Writer.for_programs(',', line_ending: :lf)
+  writer.write_header<Cylinder>()
+  for cylinder in parse("{header}A,207,2024-03-15\nB,232,2024-03\n") {
+    writer.write_record(cylinder)
+  }
+
+  written = writer.take_text()
+  expect written == "{header}A,207,2024-03-15\nB,232,2024-03-01\n"
+  expect csv.decode<Cylinder>(written, ',') == parse(written)
+}
+
 test "a bad row is reported with its line" {
   expect problem_with("{header}A,207,2023-02-29") == "2: {bad_test}"
   expect problem_with("{header}A,207,") == "2: {bad_test}"
@@ -449,7 +473,8 @@ test "a register of only empty rows lacks its columns at line 1" {
 }
 
 test "a row of blank quoted cells is skipped, but only below the header and at its width" {
-  expect parse(header + `""," ",""`).is_empty()
+  expect parse(header + `""," ",""` + each("", "\r\n")).is_empty()
+  expect problem_with(header + "\"\",\r,\"\"") == "2: a CR isn't followed by an LF"
   expect problem_with(header + `"",""`)
     == "2: a row has a different number of cells than the header"
   expect problem_with("\"\",\"\",\"\"\n{header}") == "1: the column serial is missing"

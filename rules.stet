@@ -42,7 +42,7 @@ pub data Cylinder {
   is_test_day_known: Bool = true,
 }
 
-// The register reads a rule's column by itself, and only while that rule is on.
+// This lets importers write cylinders as CSV. The register is read through types of its own.
 pub Cylinder is csv.Csv {
   is_saved = true
   skip last_visual, oxygen_cleaned, is_test_day_known
