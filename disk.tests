@@ -3,9 +3,8 @@ import file_details
 import sim
 import system { FakeDisk }
 import tasks
-import ./fills { CleaningRule, Shop }
-import ./rules { day, good_fill }
-import ./tears { zeros }
+import ./fills { Shop }
+import ./helpers { day, due_on, fill_by, good_fill, line_by, plain_shop, strict_shop, today, zeros }
 
 const register = "serial,working_pressure,last_test\nAL-1001,207,2024-03-15\n"
 
@@ -17,25 +16,21 @@ fn disk_with_register() -> FakeDisk {
 
 with Fs, Disk, FileInfo, FileControl = disk_with_register()
 
-fn shop() -> Shop { Shop { register: "cylinders.csv", log: "fills.jsonl" } }
-
-fn fill_by(name: Str) -> Fill { Fill { ..good_fill(), filled_by: name } }
-
-fn line_by(name: Str) -> Text { entries.line_for(fill_by(name)) }
-
-fn fillers() -> List<Text> { shop().fills_of("AL-1001").map(fill => fill.filled_by) }
+fn fillers() -> List<Text> { plain_shop().fills_of("AL-1001").map(fill => fill.filled_by) }
 
 test "the first fill creates the log, and each one after it adds a line" {
   long_name = "Bo".repeat(5000)
-  for name in ["Ann", long_name, "Cy"] { shop().record(fill_by(name)) }
+  for name in ["Ann", long_name, "Cy"] { plain_shop().record(fill_by(name)) }
   expect io.read_text("fills.jsonl") == line_by("Ann") + line_by(long_name) + line_by("Cy")
   expect io.read_text("cylinders.csv") == register
 }
 
 test "a refused fill changes no file, and creates none" {
-  if each(false, true) { shop().record(good_fill()) }
+  if each(false, true) { plain_shop().record(good_fill()) }
   files = Fs.files
-  expect shop().record(Fill { ..good_fill(), analyzed_oxygen: 33.1 }) fails :oxygen_off_plan(_, _)
+  expect plain_shop().record(Fill { ..good_fill(), analyzed_oxygen: 33.1 }) fails :oxygen_off_plan(
+    _, _,
+  )
   expect Fs.files == files
 }
 
@@ -46,31 +41,30 @@ test "a check changes no file, creates no log, and doesn't mind a damaged one" {
       + "A,207,2024-03-15,2026-01-31,2026-06-01\n",
   )
   if each(false, true) { io.save("fills.jsonl", "oops\n") }
-  careful = Shop {
-    ..shop(),
-    inspection_months: 12,
-    cleaning: CleaningRule { oxygen_limit: 40.0, months: 12 },
-  }
-
   files = Fs.files
-  expect careful.check(day("2027-01-07"), "A", 50.0, 207).is_empty()
+  expect strict_shop().check(today(), "A", 50.0, 207).is_empty()
   expect Fs.files == files
 }
 
 test "a change to the register counts from the next fill" {
-  shop().record(good_fill())
+  plain_shop().record(good_fill())
   io.save("cylinders.csv", register.replace("2024", "2020"))
-  expect shop().record(good_fill()) fails :test_expired(_)
+  expect plain_shop().record(good_fill()) fails :test_expired(_)
 }
 
 test "no fill is accepted without the register" {
   io.remove("cylinders.csv")
-  expect shop().record(good_fill()) fails io.Error { path: "cylinders.csv", reason: :missing, .. }
+  expect plain_shop().record(good_fill()) fails io.Error {
+    path: "cylinders.csv",
+    reason: :missing,
+    ..,
+  }
+
   expect not io.exists("fills.jsonl")
 }
 
 test "the register is left alone if it's given as the log" {
-  mistaken = Shop { ..shop(), log: "cylinders.csv" }
+  mistaken = Shop { ..plain_shop(), log: "cylinders.csv" }
   expect mistaken.record(good_fill()) fails DamagedLog.at_end
   expect io.read_text("cylinders.csv") == register
 }
@@ -91,7 +85,7 @@ test "a file of another kind is left alone if it's given as the log" {
   )
 
   io.save("fills.jsonl", contents)
-  expect shop().record(good_fill()) fails DamagedLog.at_end
+  expect plain_shop().record(good_fill()) fails DamagedLog.at_end
   expect io.read("fills.jsonl") == contents
   expect fillers() fails DamagedLog.at_line(1)
 }
@@ -99,7 +93,7 @@ test "a file of another kind is left alone if it's given as the log" {
 test "a tar file that holds a log is left alone" {
   contents = "fills.jsonl" + zeros(501) + line_by("Ann").repeat(70) + zeros(1398)
   io.save("fills.jsonl", contents)
-  expect shop().record(good_fill()) fails DamagedLog.at_line(1)
+  expect plain_shop().record(good_fill()) fails DamagedLog.at_line(1)
   expect io.read_text("fills.jsonl") == contents
 }
 
@@ -107,7 +101,7 @@ test "an empty log that an editor saved with a byte order mark takes fills, and 
   (before, lead_in) = each(("", ""), ("\r\n", ""), (`{"date":"20`, "\{unfinished}\n"))
   io.save("fills.jsonl", "\u{feff}" + before)
   expect fillers().is_empty()
-  shop().record(fill_by("Ann"))
+  plain_shop().record(fill_by("Ann"))
   expect fillers() == ["Ann"]
   expect io.read_text("fills.jsonl") == "\u{feff}" + before + lead_in + line_by("Ann")
 }
@@ -116,28 +110,28 @@ test "a log of just UTF-16's byte order mark, or part of UTF-8's, is damaged" {
   contents: List<u8> = each([0xff, 0xfe], [0xef], [0xef, 0xbb])
   io.save("fills.jsonl", contents)
   expect fillers() fails DamagedLog.at_line(1)
-  expect shop().record(good_fill()) fails DamagedLog.at_end
+  expect plain_shop().record(good_fill()) fails DamagedLog.at_end
   expect io.read("fills.jsonl") == contents
 }
 
 test "a damaged line doesn't stop a fill if an entry comes after it" {
   before = each("oops\n", line_by("Ann") + "oops\n") + line_by("Bo").repeat(each(1, 20))
   io.save("fills.jsonl", before)
-  shop().record(fill_by("Cy"))
+  plain_shop().record(fill_by("Cy"))
   expect io.read_text("fills.jsonl") == before + line_by("Cy")
 }
 
 test "a line that a crash cut short is marked, and kept" {
   io.save("fills.jsonl", line_by("Ann") + `{"date":"20`)
-  shop().record(fill_by("Bo"))
+  plain_shop().record(fill_by("Bo"))
   expect io.read_text("fills.jsonl")
     == line_by("Ann") + `{"date":"20{unfinished}` + "\n" + line_by("Bo")
 }
 
 test "a full disk is reported, and leaves the log as it was" {
-  shop().record(fill_by("Ann"))
+  plain_shop().record(fill_by("Ann"))
   Fs.free_bytes = 10
-  expect shop().record(fill_by("Bo")) fails io.Error { reason: :full, .. }
+  expect plain_shop().record(fill_by("Bo")) fails io.Error { reason: :full, .. }
   expect io.read_text("fills.jsonl") == line_by("Ann")
 }
 
@@ -145,38 +139,38 @@ test "a cylinder's fills are listed as they were recorded, whatever their dates"
   io.save("cylinders.csv", register + "ST-2,232,2025-01-01\n")
   late = Fill { ..fill_by("Cy"), date: day("2026-12-24") }
   other = Fill { ..good_fill(), serial: "ST-2" }
-  for fill in [good_fill(), other, late] { shop().record(fill) }
+  for fill in [good_fill(), other, late] { plain_shop().record(fill) }
 
   io.remove("cylinders.csv")
-  expect shop().fills_of("AL-1001") == [good_fill(), late]
-  expect shop().fills_of("ST-2") == [other]
-  expect shop().fills_of("AL-100").is_empty()
+  expect plain_shop().fills_of("AL-1001") == [good_fill(), late]
+  expect plain_shop().fills_of("ST-2") == [other]
+  expect plain_shop().fills_of("AL-100").is_empty()
 }
 
 test "a missing log has no fills, but one that can't be read is an error" {
   expect fillers().is_empty()
   expect not io.exists("fills.jsonl")
 
-  shop().record(good_fill())
+  plain_shop().record(good_fill())
   Fs.denied = ["fills.jsonl"]
   expect fillers() fails io.Error { reason: :denied, .. }
 }
 
 test "a log whose folder has gone isn't listed as having no fills" {
   io.make_folders("usb")
-  on_drive = Shop { ..shop(), log: "usb/fills.jsonl" }
+  on_drive = Shop { ..plain_shop(), log: "usb/fills.jsonl" }
   on_drive.record(good_fill())
   io.rename("usb", "unplugged")
   expect on_drive.fills_of("AL-1001") fails io.Error { reason: :missing, .. }
 }
 
 test "an empty path isn't a log with no fills" {
-  expect Shop { ..shop(), log: "" }.fills_of("AL-1001") fails io.Error { .. }
+  expect Shop { ..plain_shop(), log: "" }.fills_of("AL-1001") fails io.Error { .. }
 }
 
 test "a log in the working folder has no fills yet, unless that folder has been removed" {
   log: Path = if each(false, true) { "fills.jsonl" } else { "./fills.jsonl" }
-  here = Shop { ..shop(), log }
+  here = Shop { ..plain_shop(), log }
   expect here.fills_of("AL-1001").is_empty()
 
   here.record(good_fill())
@@ -240,7 +234,7 @@ fn any_route_to_log() -> Path {
 }
 
 test "however the log is named, it's listed in full or not at all while a folder is away" {
-  on_drive = Shop { ..shop(), log: any_route_to_log() }
+  on_drive = Shop { ..plain_shop(), log: any_route_to_log() }
   if on_drive.log.display() == "linked_log" { io.save("usb/shop/fills.jsonl", "") }
   on_drive.record(good_fill())
   folder: Path = if each(false, true) { "usb" } else { "usb/shop" }
@@ -251,7 +245,7 @@ test "however the log is named, it's listed in full or not at all while a folder
 }
 
 test "a log that's yet to be created has no fills, unless its name is a link to nothing" {
-  unused = Shop { ..shop(), log: any_route_to_log() }
+  unused = Shop { ..plain_shop(), log: any_route_to_log() }
   if unused.log.display() == "linked_log" {
     expect unused.fills_of("AL-1001") fails io.Error { reason: :missing, .. }
   } else {
@@ -280,18 +274,23 @@ fn plug_in_drive() {
 
 test "a linked log is started by hand, and outlasts a power cut and its drive being away" {
   link_log_to_drive()
-  expect shop().record(fill_by("Ann")) fails io.Error { path: "fills.jsonl", reason: :missing, .. }
+  expect plain_shop().record(fill_by("Ann")) fails io.Error {
+    path: "fills.jsonl",
+    reason: :missing,
+    ..,
+  }
+
   expect io.list_names("usb").is_empty()
 
   io.save("usb/fills.jsonl", "")
-  for name in ["Ann", "Bo", "Cy"] { shop().record(fill_by(name)) }
+  for name in ["Ann", "Bo", "Cy"] { plain_shop().record(fill_by(name)) }
   Fs.restart(each(0..4))
-  shop().record(fill_by("Di"))
+  plain_shop().record(fill_by("Di"))
   expect fillers() == ["Ann", "Bo", "Cy", "Di"]
 
   unplug_drive()
   expect fillers() fails io.Error { reason: :missing, .. }
-  expect shop().record(fill_by("Ed")) fails io.Error { reason: :missing, .. }
+  expect plain_shop().record(fill_by("Ed")) fails io.Error { reason: :missing, .. }
   expect io.list_names("usb").is_empty()
   plug_in_drive()
   expect fillers() == ["Ann", "Bo", "Cy", "Di"]
@@ -354,9 +353,9 @@ test "whenever its drive comes and goes, a linked log is the only one, and has e
 }
 
 test "a new log has no fills in the root or a folder that can't be listed, but not on a bad disk" {
-  expect Shop { ..shop(), log: "/fills.jsonl" }.fills_of("AL-1001").is_empty()
+  expect Shop { ..plain_shop(), log: "/fills.jsonl" }.fills_of("AL-1001").is_empty()
 
-  on_drive = Shop { ..shop(), log: "usb/fills.jsonl" }
+  on_drive = Shop { ..plain_shop(), log: "usb/fills.jsonl" }
   io.make_folders("usb")
   Disk.open_above.answer_next(:failed(:denied))
   expect on_drive.fills_of("AL-1001").is_empty()
@@ -364,38 +363,34 @@ test "a new log has no fills in the root or a folder that can't be listed, but n
   expect on_drive.fills_of("AL-1001") fails io.Error { reason: :other, .. }
 }
 
-fn serials_due(date: Str, test_years: fills.TestYears = 5) -> List<Text> {
-  Shop { ..shop(), test_years }.due_for_test(day(date)).map(cylinder => cylinder.serial)
-}
-
 test "a cylinder is due from the day that its test expires, and the oldest test comes first" {
   io.save("cylinders.csv", register + "C,232,2022-01-08\nB,232,2019-05-05\nA,232,2022-01-08\n")
-  expect serials_due("2027-01-07") == ["B"]
-  expect serials_due("2027-01-08") == ["B", "C", "A"]
-  expect serials_due("2027-01-07", test_years: 1) == ["B", "C", "A", "AL-1001"]
+  expect due_on(plain_shop(), "2027-01-07") == ["B"]
+  expect due_on(plain_shop(), "2027-01-08") == ["B", "C", "A"]
+  expect due_on(Shop { ..plain_shop(), test_years: 1 }, "2027-01-07") == ["B", "C", "A", "AL-1001"]
 }
 
 test "a cylinder whose test date was mistyped into the future is refused, and listed as due" {
   io.save("cylinders.csv", register.replace("2024", "2042"))
-  expect shop().record(good_fill()) fails :tested_after_fill(_)
-  expect serials_due("2027-01-07") == ["AL-1001"]
+  expect plain_shop().record(good_fill()) fails :tested_after_fill(_)
+  expect due_on(plain_shop(), "2027-01-07") == ["AL-1001"]
 }
 
 fn is_accepted(name: Str) -> Bool {
-  shop().record(fill_by(name)) catch _ { return false }
+  plain_shop().record(fill_by(name)) catch _ { return false }
   true
 }
 
 // Records one fill, and leaves the log ending in one of the ways that a writer may find it.
 fn start_log() -> List<u8> {
-  shop().record(fill_by("Ann"))
+  plain_shop().record(fill_by("Ann"))
   io.save("fills.jsonl", line_by("Ann") + each("", `{"date":"20`))
   io.read("fills.jsonl")
 }
 
 // A fill that wasn't accepted may or may not be in the log, but it's never there in part.
 fn expect_recovery(before: [u8], name: Str, was_accepted: Bool) {
-  shop().record(fill_by("Cy"))
+  plain_shop().record(fill_by("Cy"))
   expect io.read("fills.jsonl").starts_with(before)
   expect fillers() == ["Ann", name, "Cy"] or (not was_accepted and fillers() == ["Ann", "Cy"])
 }
@@ -413,18 +408,18 @@ test "a power cut at any point of a fill loses none that was accepted" {
 }
 
 test "a power cut just after another writer was killed leaves a log that can be read" {
-  shop().record(fill_by("Ann"))
+  plain_shop().record(fill_by("Ann"))
   io.open_to_write("fills.jsonl").add(line_by("Killed".repeat(200)))  // This is never synced.
   Fs.power_loss_after = each(0..10)
   was_accepted = is_accepted("Bo")
   Fs.restart(each(0..16))
-  shop().record(fill_by("Cy"))
+  plain_shop().record(fill_by("Cy"))
   expect fillers()[0] == "Ann" and fillers().last() == "Cy"
   expect fillers().has("Bo") or not was_accepted
 }
 
 test "a power cut after the first fill loses neither it nor the new log" {
-  shop().record(fill_by("Ann"))
+  plain_shop().record(fill_by("Ann"))
   Fs.restart(each(0..4))
   expect fillers() == ["Ann"]
 }
@@ -432,7 +427,7 @@ test "a power cut after the first fill loses neither it nor the new log" {
 test "a power cut that loses a newline doesn't lose the accepted fill before it" {
   io.save("fills.jsonl", line_by("Ann").trim() + zeros(each(1, 2)))
   expect fillers() == ["Ann"]
-  shop().record(fill_by("Bo"))
+  plain_shop().record(fill_by("Bo"))
   expect fillers() == ["Ann", "Bo"]
 }
 
@@ -453,14 +448,14 @@ fn kill_writer(name: Str, written: Size) {
 }
 
 test "after any crashes, each accepted fill is listed once and in order" (history: History) {
-  shop().record(fill_by("Ann"))
+  plain_shop().record(fill_by("Ann"))
   var tried: List<Text> = ["Ann"], accepted: List<Text> = ["Ann"]
   for number, (event, name_size) in history {
     name = "{number}" + "x".repeat(name_size)
     tried.push(name)
     match event {
       :fill => {
-        shop().record(fill_by(name))
+        plain_shop().record(fill_by(name))
         accepted.push(name)
       }
       :killed(written) => kill_writer(name, written)
@@ -515,14 +510,14 @@ test "fillers who record at the same time each get one whole entry" {
 test "on a working disk, no filler is turned away because of another" {
   link_log_or_not()
   names = List.filled_by(20, number => "filler {number}")
-  _ = tasks.map(names, name => shop().record(fill_by(name)))
+  _ = tasks.map(names, name => plain_shop().record(fill_by(name)))
   expect fillers().sorted() == names.sorted()
 }
 
 test "a fill that's waiting for its turn can run out of time, or be canceled" {
   link_log_or_not()
   _turn = io.open_appender("fills.jsonl")
-  expect tasks.limit_waits(1s, () => shop().record(good_fill())) fails io.Error {
+  expect tasks.limit_waits(1s, () => plain_shop().record(good_fill())) fails io.Error {
     reason: :busy,
     ..,
   }
@@ -530,7 +525,7 @@ test "a fill that's waiting for its turn can run out of time, or be canceled" {
   (_, failure) = tasks.race(
     () => tasks.sleep(1s),
     () => {
-      shop().record(good_fill()) catch e { return "{e}" }
+      plain_shop().record(good_fill()) catch e { return "{e}" }
       "none"
     },
   )

@@ -4,9 +4,9 @@ import io
 import system { FakeDisk }
 import ./disk { DiskFiles }
 import ./entries
-import ./fills { FakeFiles, Files, Fill, Shop, sample_register }
-import ./rules { day, good_fill }
-import ./tears { unfinished_mark, zeros }
+import ./fills { FakeFiles, Files, Fill, sample_register }
+import ./helpers { fill_by, plain_shop, today, zeros }
+import ./tears { unfinished_mark }
 
 with Fs, Disk, FileInfo, FileControl = FakeDisk.new()
 
@@ -35,8 +35,8 @@ type Piece =
 
 type Step = call(Call) | save_register(Register) | add_to_log(Piece)
 
-fn fill_of(serial: Str, is_long: Bool) -> Fill {
-  Fill { ..good_fill(), serial, filled_by: if is_long { "Zoë".repeat(600) } else { "Ann" } }
+fn sized_fill(serial: Str, is_long: Bool) -> Fill {
+  Fill { ..fill_by(if is_long { "Zoë".repeat(600) } else { "Ann" }), serial }
 }
 
 fn Register.contents(self) -> Text {
@@ -50,7 +50,7 @@ fn Register.contents(self) -> Text {
 }
 
 fn Piece.contents(self) -> Text {
-  line = entries.line_for(fill_of("AL-1001", self is :long_entry))
+  line = entries.line_for(sized_fill("AL-1001", self is :long_entry))
   match self {
     :entry | :long_entry => line.trim()
     :cut_entry => line[..40]
@@ -67,15 +67,15 @@ fn Piece.contents(self) -> Text {
 
 // Returns the call's result or its failure, in words.
 fn answer(call: Call) -> Text {
-  shop = Shop { register: "cylinders.csv", log: "fills.jsonl" }
+  shop = plain_shop()
   {
     match call {
       :record(known, is_long) => {
-        shop.record(fill_of(known.serial, is_long))
+        shop.record(sized_fill(known.serial, is_long))
         "recorded"
       }
       :fills_of(known) => "{shop.fills_of(known.serial)}"
-      :due_for_test => "{shop.due_for_test(day("2027-01-07"))}"
+      :due_for_test => "{shop.due_for_test(today())}"
       :cylinders => "{shop.cylinders()}"
     }
   } catch e {

@@ -1,8 +1,6 @@
-import ./rules { day, good_fill }
+import ./helpers { day, due_on, good_fill, plain_shop, today }
 
 with fills
-
-fn shop() -> Shop { Shop { register: "cylinders.csv", log: "fills.jsonl" } }
 
 test "oxygen is read in tenths of a percent, and never rounded" {
   expect parse_oxygen("32.4")?.units == 324
@@ -11,16 +9,16 @@ test "oxygen is read in tenths of a percent, and never rounded" {
 }
 
 test "the fake files have one cylinder that's in test, and one that isn't" {
-  shop().record(good_fill())
-  expect shop().record(Fill { ..good_fill(), serial: "ST-2002" }) fails :test_expired(_)
-  expect shop().fills_of("AL-1001") == [good_fill()]
+  plain_shop().record(good_fill())
+  expect plain_shop().record(Fill { ..good_fill(), serial: "ST-2002" }) fails :test_expired(_)
+  expect plain_shop().fills_of("AL-1001") == [good_fill()]
   expect Files.log == entries.line_for(good_fill())
-  expect shop().due_for_test(day("2027-01-07")).map(cylinder => cylinder.serial) == ["ST-2002"]
+  expect due_on(plain_shop(), "2027-01-07") == ["ST-2002"]
 }
 
 test "a bad register stops every fill, and says where it's bad" {
   Files.register = sample_register + "AL-1001,207,2019-01-01\n"
-  shop().record(good_fill()) catch e {
+  plain_shop().record(good_fill()) catch e {
     expect "{e}" == "line 4 of the cylinder register: AL-1001 is listed twice"
   }
 
@@ -29,28 +27,28 @@ test "a bad register stops every fill, and says where it's bad" {
 
 test "a damaged log is reported by a listing and by a fill" {
   Files.log = "oops\n"
-  expect shop().fills_of("AL-1001") fails DamagedLog.at_line(1)
-  expect shop().record(good_fill()) fails DamagedLog.at_end
+  expect plain_shop().fills_of("AL-1001") fails DamagedLog.at_line(1)
+  expect plain_shop().record(good_fill()) fails DamagedLog.at_end
 }
 
 test "a file that gives no answer is never taken for an empty one, or for a saved fill" {
   Files.append.answer_next(each(:timed_out, :canceled, :malformed))
-  expect shop().record(good_fill()) fails io.Error { path: "fills.jsonl", .. }
+  expect plain_shop().record(good_fill()) fails io.Error { path: "fills.jsonl", .. }
   Files.read_log.answer_next(each(:timed_out, :canceled, :malformed))
-  expect shop().fills_of("AL-1001") fails io.Error { path: "fills.jsonl", .. }
+  expect plain_shop().fills_of("AL-1001") fails io.Error { path: "fills.jsonl", .. }
   Files.read_register.answer_next(each(:timed_out, :canceled, :malformed))
-  expect shop().due_for_test(day("2027-01-07")) fails io.Error { path: "cylinders.csv", .. }
+  expect plain_shop().due_for_test(today()) fails io.Error { path: "cylinders.csv", .. }
 }
 
 test "a register that gives no answer is never taken for a go-ahead, or for no work to do" {
   Files.read_register.answer_next(each(:timed_out, :canceled, :malformed))
-  expect shop().check(day("2027-01-07"), "AL-1001", 32.0, 200) fails io.Error {
+  expect plain_shop().check(today(), "AL-1001", 32.0, 200) fails io.Error {
     path: "cylinders.csv",
     ..,
   }
 
   Files.read_register.answer_next(each(:timed_out, :canceled, :malformed))
-  expect shop().service_list(day("2027-01-07")) fails io.Error { path: "cylinders.csv", .. }
+  expect plain_shop().service_list(today()) fails io.Error { path: "cylinders.csv", .. }
 }
 
 // Each attempt lands close to the limits of AL-1001, on one side or the other.
@@ -71,16 +69,16 @@ test "after any attempts, the log has just the safe ones" (attempts: List<Attemp
     if attempt.days_past_expiry < 0
         and attempt.tenths_off.abs() <= 10
         and attempt.over_pressure <= 0 {
-      shop().record(fill)
+      plain_shop().record(fill)
       accepted.push(fill)
       expect Files.log.starts_with(before)
     } else {
-      expect shop().record(fill) fails Refusal(_)
+      expect plain_shop().record(fill) fails Refusal(_)
       expect Files.log == before
     }
   }
 
-  expect shop().fills_of("AL-1001") == accepted
+  expect plain_shop().fills_of("AL-1001") == accepted
 }
 
 test "ditto marks don't give an expired cylinder the next one's test" {
@@ -88,6 +86,6 @@ test "ditto marks don't give an expired cylinder the next one's test" {
     + "ST-2002,Shop,232,2019-06-01\n"
     + "AL-1001,\",207,2019-03-15\n"
     + "AL-1002,\",232,2025-01-01\n"
-  expect shop().record(good_fill()) fails BadRegister { line_number: 3, .. }
+  expect plain_shop().record(good_fill()) fails BadRegister { line_number: 3, .. }
   expect Files.log == ""
 }

@@ -2,8 +2,8 @@
 // limits.
 
 import time { Date }
-import ./fills { CleaningRule, Files, Fill, Lapse, Need, Percent, Refusal, Serial, Shop }
-import ./rules { day }
+import ./fills { CleaningRule, Files, Fill, Lapse, Need, Percent, Refusal, Shop }
+import ./helpers { day, plain_shop, refusal_of, work_on }
 
 with fills
 
@@ -130,11 +130,6 @@ fn expected_needs(shop: Shop, row: Row, today: Date) -> List<Need> {
   needs
 }
 
-fn refusal_of(shop: Shop, fill: Fill) -> Refusal? {
-  shop.record(fill) catch Refusal(reason) { return reason }
-  none
-}
-
 test "fills, checks and the service list all agree with the model" (
   which_day: Today,
   inspection_months: ShortMonths?,
@@ -143,13 +138,7 @@ test "fills, checks and the service list all agree with the model" (
 ) {
   today = day(which_day.date)
   cleaning = cleaning_months.map(months => CleaningRule { oxygen_limit: 40.0, months })
-  shop = Shop {
-    register: "cylinders.csv",
-    log: "fills.jsonl",
-    test_years: 1,
-    inspection_months,
-    cleaning,
-  }
+  shop = Shop { ..plain_shop(), test_years: 1, inspection_months, cleaning }
 
   var register = "serial,working_pressure,last_test,last_visual,oxygen_cleaned\n"
   for number, (row, _) in rows {
@@ -158,7 +147,7 @@ test "fills, checks and the service list all agree with the model" (
   }
 
   Files.register = register
-  var work = List<(Serial, List<Need>)>()
+  var work = List<(Text, List<Need>)>()
   for number, (row, attempt) in rows {
     as_planned = Fill {
       date: today,
@@ -185,5 +174,5 @@ test "fills, checks and the service list all agree with the model" (
     if not needs.is_empty() { work.push((fill.serial, needs)) }
   }
 
-  expect shop.service_list(today).map(service => (service.cylinder.serial, service.needs)) == work
+  expect work_on(shop, which_day.date) == work
 }

@@ -1,24 +1,17 @@
 // Registers with quotes in them, through the calls that an importer makes.
 
-import ./fills { BadRegister, Files, Fill, Shop }
-import ./rules { day, good_fill }
+import ./fills { BadRegister, Files, Fill }
+import ./helpers { due_on, fill_of, plain_shop, today }
 
 with fills
 
-fn shop() -> Shop { Shop { register: "cylinders.csv", log: "fills.jsonl" } }
-
-fn fill_at(pressure: fills.Pressure) -> Fill {
-  Fill { ..good_fill(), serial: "A", analyzed_oxygen: 32.0, pressure }
-}
-
 fn expect_every_call_fails(line_number: Int) {
-  today = day("2027-01-07")
   {
     match each(0..4) {
-      0 => shop().record(fill_at(230))
-      1 => _ = shop().check(today, "A", 32.0, 230)
-      2 => _ = shop().due_for_test(today)
-      else => _ = shop().service_list(today)
+      0 => plain_shop().record(Fill { ..fill_of("A"), pressure: 230 })
+      1 => _ = plain_shop().check(today(), "A", 32.0, 230)
+      2 => _ = plain_shop().due_for_test(today())
+      else => _ = plain_shop().service_list(today())
     }
   } catch BadRegister(bad) {
     expect bad.line_number == line_number
@@ -74,7 +67,7 @@ test "a quoted cell may hold commas and quotes, but not a line break" {
     Files.register = Files.register.replace("2023-01,", "2023-01,{each("\n", "\r\n", "\r")}")
     expect_every_call_fails(line_number: 4)
   } else {
-    shop().record(fill_at(200))
-    expect shop().due_for_test(day("2027-01-07")).map(cylinder => cylinder.serial) == ["B"]
+    plain_shop().record(fill_of("A"))
+    expect due_on(plain_shop(), "2027-01-07") == ["B"]
   }
 }

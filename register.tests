@@ -1,6 +1,6 @@
 import sim
 import time
-import ./rules { day }
+import ./helpers { day }
 
 const header = "serial,working_pressure,last_test\n"
 const open_quote = "a quote isn't closed, and a cell must fit on one line"

@@ -1,16 +1,4 @@
-pub fn day(text: Str) -> Date { Date.read(text) else panic("that's a date") }
-
-// A safe fill for a cylinder AL-1001 that was tested on 2024-03-15 and takes 207 bar.
-pub fn good_fill() -> Fill {
-  Fill {
-    date: day("2027-01-07"),
-    serial: "AL-1001",
-    planned_oxygen: 32.0,
-    analyzed_oxygen: 32.4,
-    pressure: 200,
-    filled_by: "Ann",
-  }
-}
+import ./helpers { blend_in, day, good_fill }
 
 fn judge(fill: Fill, tested: Str = "2024-03-15", test_years: TestYears = 5) -> Refusal? {
   cylinder = Cylinder { serial: "AL-1001", working_pressure: 207, last_test: day(tested) }
@@ -20,10 +8,6 @@ fn judge(fill: Fill, tested: Str = "2024-03-15", test_years: TestYears = 5) -> R
 fn eve_of(date: Str) -> Date { day(date).plus_days(-1) else panic("that's a date") }
 
 fn fill_on(date: Str) -> Fill { Fill { ..good_fill(), date: day(date) } }
-
-fn blend(planned_oxygen: Oxygen, analyzed_oxygen: Oxygen) -> Fill {
-  Fill { ..good_fill(), planned_oxygen, analyzed_oxygen }
-}
 
 test "a cylinder may be filled from the day of its test until the day before it expires" {
   expect judge(fill_on("2024-03-14")) == :tested_after_fill(day("2024-03-15"))
@@ -77,12 +61,12 @@ test "a cleaning counts only once it can't be older than a test that's given as 
 }
 
 test "the oxygen may miss the plan by one point either way, and no more" {
-  expect judge(blend(32.0, 31.0)) is none
-  expect judge(blend(32.0, 33.0)) is none
-  expect judge(blend(100.0, 99.0)) is none
-  expect judge(blend(32.0, 30.9)) == :oxygen_off_plan(32.0, 30.9)
-  expect judge(blend(32.0, 33.1)) == :oxygen_off_plan(32.0, 33.1)
-  expect judge(blend(0.0, 100.0)) == :oxygen_off_plan(0.0, 100.0)
+  expect judge(blend_in("AL-1001", 32.0, 31.0)) is none
+  expect judge(blend_in("AL-1001", 32.0, 33.0)) is none
+  expect judge(blend_in("AL-1001", 100.0, 99.0)) is none
+  expect judge(blend_in("AL-1001", 32.0, 30.9)) == :oxygen_off_plan(32.0, 30.9)
+  expect judge(blend_in("AL-1001", 32.0, 33.1)) == :oxygen_off_plan(32.0, 33.1)
+  expect judge(blend_in("AL-1001", 0.0, 100.0)) == :oxygen_off_plan(0.0, 100.0)
 }
 
 test "a cylinder may be filled to its working pressure, and no further" {
@@ -97,7 +81,7 @@ test "a fill needs a known cylinder and a filler" {
 }
 
 test "the test is the first reason that's given" {
-  fill = Fill { ..blend(32.0, 36.0), pressure: 300, filled_by: "" }
+  fill = Fill { ..blend_in("AL-1001", 32.0, 36.0), pressure: 300, filled_by: "" }
   expect judge(fill, "2020-01-01") == :test_expired(day("2025-01-01"))
 }
 

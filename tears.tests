@@ -1,12 +1,7 @@
 import sim
 import ./entries
-import ./rules { Fill, good_fill }
-
-pub fn zeros(count: Size) -> Text { "\u{0}".repeat(count) }
-
-fn entry_by(name: Str) -> Text {
-  entries.line_for(Fill { ..good_fill(), filled_by: name }).trim()
-}
+import ./helpers { line_by, zeros }
+import ./rules { Fill }
 
 test "the start of any entry is torn, with or without the start of a mark" (fill: Fill) {
   entry = entries.line_for(fill).trim().bytes
@@ -17,7 +12,7 @@ test "the start of any entry is torn, with or without the start of a mark" (fill
 }
 
 test "an entry is torn if it has lost its first bytes, its last bytes or a whole sector" {
-  entry = entry_by("Bo".repeat(600))
+  entry = line_by("Bo".repeat(600)).trim()
   expect is_torn(zeros(3) + entry[3..], is_ended: true)
   expect is_torn(entry[..1300] + zeros(3), is_ended: false)
   expect is_torn(entry[..40] + zeros(512) + entry[552..], is_ended: true)
@@ -31,7 +26,7 @@ test "an entry with any name is torn, whichever of its sectors are lost" (
   offset: SectorOffset,
 ) {
   name = (part_of_name.first_bytes(20) + `\\",":"}`).repeat(200).first_bytes(1500)
-  var entry = copy entry_by(name).bytes.first_items(4000)
+  var entry = copy line_by(name).trim().bytes.first_items(4000)
   lost_sectors = 1 + Sim.below(255)
   for at, edit byte in entry {
     if (lost_sectors >> ((offset + at) / 512 % 8)) & 1 == 1 { byte = 0 }
@@ -51,13 +46,13 @@ test "other JSON isn't torn, even without a newline" {
 
 test "an entry that was spoiled by hand isn't torn, even without a newline" {
   (good, bad) = each(("32.4", "324"), ("200", "high"), (`"AL-1001"`, `"AL-1001`), ("}", "}}"))
-  expect not is_torn(entry_by("Ann").replace(good, bad), is_ended: false)
+  expect not is_torn(line_by("Ann").trim().replace(good, bad), is_ended: false)
 }
 
 test "a line that holds more than one entry isn't torn" {
   between = each("", " ", "\r", zeros(1), zeros(512))
-  first = each(entry_by("Ann"), zeros(3) + entry_by("Ann")[3..])
-  expect not is_torn(first + between + entry_by("Bo")[..20], is_ended: false)
+  first = each(line_by("Ann").trim(), zeros(3) + line_by("Ann").trim()[3..])
+  expect not is_torn(first + between + line_by("Bo").trim()[..20], is_ended: false)
 }
 
 test "zeros are torn up to the size of a block, and binary data isn't" {

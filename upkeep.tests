@@ -1,9 +1,7 @@
 // Visual inspections and oxygen cleaning, through the calls that an importer makes.
 
-import time { Date }
-import ./entries
-import ./fills { BadRegister, CleaningRule, Files, Fill, Need, Oxygen, Refusal, Shop }
-import ./rules { day }
+import ./fills { BadRegister, CleaningRule, Files, Fill, Need, Refusal, Shop }
+import ./helpers { blend_in, day, fill_of, open_strict_shop, refusal_of, today, work_on }
 
 with fills
 
@@ -18,65 +16,29 @@ const register = """
 
   """
 
-// Returns a shop that has every rule on, and gives it the register above.
-fn open_shop() -> Shop {
-  Files.register = register
-  Shop {
-    register: "cylinders.csv",
-    log: "fills.jsonl",
-    inspection_months: 12,
-    cleaning: CleaningRule { oxygen_limit: 40.0, months: 12 },
-  }
-}
-
-fn today() -> Date { day("2027-01-07") }
-
-fn fill_of(serial: Str, oxygen: Oxygen = 32.0, on: Str = "2027-01-07") -> Fill {
-  Fill {
-    date: day(on),
-    serial,
-    planned_oxygen: oxygen,
-    analyzed_oxygen: oxygen,
-    pressure: 200,
-    filled_by: "Ann",
-  }
-}
-
-// Tries to record the fill, and expects the log to change just if it isn't refused.
-fn refusal_of(shop: Shop, fill: Fill) -> Refusal? {
-  log = Files.log
-  shop.record(fill) catch Refusal(reason) {
-    expect Files.log == log
-    return reason
-  }
-
-  expect Files.log == log + entries.line_for(fill)
-  none
-}
-
 test "a cylinder may be filled until the day before its inspection expires" {
-  shop = open_shop()
+  shop = open_strict_shop(register)
   shop.record(fill_of("A", on: "2027-01-30"))
   expect refusal_of(shop, fill_of("A", on: "2027-01-31"))
     == :inspection(:expired(day("2027-01-31")))
 }
 
 test "an inspection expires on the last day of a month that's too short" {
-  shop = Shop { ..open_shop(), inspection_months: 6 }
+  shop = Shop { ..open_strict_shop(register), inspection_months: 6 }
   shop.record(fill_of("B", on: "2027-02-27"))
   expect refusal_of(shop, fill_of("B", on: "2027-02-28"))
     == :inspection(:expired(day("2027-02-28")))
 }
 
 test "a hydrostatic test isn't an inspection, and doesn't cancel one" {
-  shop = open_shop()
+  shop = open_strict_shop(register)
   Files.register = register + "G,207,2027-01-06,,\nH,207,2027-01-06,2026-06-01,\n"
   expect shop.record(fill_of("G")) fails :inspection(:not_recorded)
   shop.record(fill_of("H"))
 }
 
 test "the inspection comes after the test, and before the analysis" {
-  shop = open_shop()
+  shop = open_strict_shop(register)
   expect shop.record(fill_of("D")) fails :test_expired(_)
   expect shop.record(Fill { ..fill_of("F"), analyzed_oxygen: 36.0 }) fails :inspection(
     :dated_later(_)
@@ -84,7 +46,7 @@ test "the inspection comes after the test, and before the analysis" {
 }
 
 test "a bad inspection date stops every fill, but only while that rule is on" {
-  shop = open_shop()
+  shop = open_strict_shop(register)
   Files.register = register.replace("2026-08-31", "sticker lost")
   expect shop.record(fill_of("A")) fails BadRegister { line_number: 3, .. }
   expect shop.check(today(), "A", 32.0, 200) fails BadRegister { line_number: 3, .. }
@@ -95,26 +57,22 @@ test "a bad inspection date stops every fill, but only while that rule is on" {
   expect refusal_of(cleaning_only, fill_of("B", 100.0)) == :cleaning(:not_recorded)
 }
 
-fn blend_in(serial: Str, planned_oxygen: Oxygen, analyzed_oxygen: Oxygen) -> Fill {
-  Fill { ..fill_of(serial), planned_oxygen, analyzed_oxygen }
-}
-
 test "a cleaning is needed if either the plan or the analysis is above the limit" {
-  shop = open_shop()
+  shop = open_strict_shop(register)
   shop.record(blend_in("B", 40.0, 40.0))
   expect refusal_of(shop, blend_in("B", 40.0, 40.1)) == :cleaning(:not_recorded)
   expect refusal_of(shop, blend_in("B", 40.1, 40.0)) == :cleaning(:not_recorded)
 }
 
 test "the cleaning comes after the analysis, and before the pressure and the filler" {
-  shop = open_shop()
+  shop = open_strict_shop(register)
   expect refusal_of(shop, blend_in("B", 40.0, 41.1)) == :oxygen_off_plan(40.0, 41.1)
   expect refusal_of(shop, Fill { ..fill_of("B", 50.0), pressure: 900, filled_by: "" })
     == :cleaning(:not_recorded)
 }
 
 test "a test undoes an earlier cleaning, but not one on the same day" {
-  shop = open_shop()
+  shop = open_strict_shop(register)
   shop.record(fill_of("A", 50.0))
   shop.record(fill_of("E", 50.0))
   expect refusal_of(shop, fill_of("C", 50.0))
@@ -123,12 +81,16 @@ test "a test undoes an earlier cleaning, but not one on the same day" {
 }
 
 test "a cleaning that's both expired and older than the test is refused as expired" {
-  expect refusal_of(open_shop(), fill_of("C", 50.0, on: "2027-09-09"))
+  expect refusal_of(open_strict_shop(register), fill_of("C", 50.0, on: "2027-09-09"))
     == :cleaning(:expired(day("2027-09-09")))
 }
 
 test "a cleaning counts from its date, for its own number of months" {
-  shop = Shop { ..open_shop(), cleaning: CleaningRule { oxygen_limit: 23.5, months: 1 } }
+  shop = Shop {
+    ..open_strict_shop(register),
+    cleaning: CleaningRule { oxygen_limit: 23.5, months: 1 },
+  }
+
   expect refusal_of(shop, fill_of("A", on: "2026-05-31"))
     == :cleaning(:dated_later(day("2026-06-01")))
   shop.record(fill_of("A", on: each("2026-06-01", "2026-06-30")))
@@ -136,7 +98,7 @@ test "a cleaning counts from its date, for its own number of months" {
 }
 
 test "the cleaning rule needs its column for any fill, but not for a listing of fills" {
-  shop = Shop { ..open_shop(), inspection_months: none }
+  shop = Shop { ..open_strict_shop(register), inspection_months: none }
   shop.record(fill_of("A"))
   Files.register = "serial,working_pressure,last_test\nA,207,2024-03-15\n"
   expect shop.record(fill_of("A")) fails BadRegister {
@@ -148,15 +110,15 @@ test "the cleaning rule needs its column for any fill, but not for a listing of 
 }
 
 test "listed cylinders show the dates of the rules that are on" {
-  shop = open_shop()
+  shop = open_strict_shop(register)
   expect shop.cylinders()[0].last_visual == day("2026-01-31")
-  expect shop.due_for_test(day("2027-01-07"))[0].oxygen_cleaned == day("2026-12-01")
+  expect shop.due_for_test(today())[0].oxygen_cleaned == day("2026-12-01")
   expect Shop { ..shop, inspection_months: none }.cylinders()[0].last_visual is none
   expect Shop { ..shop, cleaning: none }.cylinders()[0].oxygen_cleaned is none
 }
 
 test "a check gives every reason, in order, and recording gives only the first" {
-  shop = open_shop()
+  shop = open_strict_shop(register)
   expect shop.check(today(), "D", 50.0, 210)
     == [:test_expired(today()), :inspection(:not_recorded), :over_pressure(207)]
   expect refusal_of(shop, Fill { ..fill_of("D", 50.0), pressure: 210 }) == :test_expired(today())
@@ -169,29 +131,25 @@ test "a check gives every reason, in order, and recording gives only the first" 
 }
 
 test "a check asks for a cleaning only if the plan is above the limit" {
-  shop = open_shop()
+  shop = open_strict_shop(register)
   inspection = Refusal.inspection(:dated_later(day("2027-02-01")))
   expect shop.check(today(), "F", 50.0, 200) == [inspection, :cleaning(:expired(today()))]
   expect shop.check(today(), "F", each(32.0, 40.0), 200) == [inspection]
 }
 
 test "an unknown cylinder has only that reason" {
-  expect open_shop().check(today(), "Z", 50.0, 900) == [:unknown_cylinder]
+  expect open_strict_shop(register).check(today(), "Z", 50.0, 900) == [:unknown_cylinder]
 }
 
 test "a fill is checked afresh when it's recorded" {
-  shop = open_shop()
+  shop = open_strict_shop(register)
   expect shop.check(today(), "A", 50.0, 200).is_empty()
   Files.register = register.replace("2026-06-01", "")
   expect refusal_of(shop, fill_of("A", 50.0)) == :cleaning(:not_recorded)
 }
 
-fn work_on(shop: Shop, date: Str) -> List<(Text, List<Need>)> {
-  shop.service_list(day(date)).map(service => (service.cylinder.serial, service.needs))
-}
-
 test "the service list has each cylinder once, with all that it needs" {
-  shop = open_shop()
+  shop = open_strict_shop(register)
   work: List<(Text, List<Need>)> = [
     ("C", [:cleaning(:older_than_test(day("2026-09-09"), day("2026-09-10")))]),
     ("D", [:test(:expired(today())), :inspection(:not_recorded), :cleaning(:undone_by_due_test)]),
@@ -209,18 +167,18 @@ test "the service list has each cylinder once, with all that it needs" {
 }
 
 test "rules that are off add nothing to the service list" {
-  shop = Shop { ..open_shop(), inspection_months: none, cleaning: none }
+  shop = Shop { ..open_strict_shop(register), inspection_months: none, cleaning: none }
   Files.register = register.replace("2026-08-31", "sticker lost")
   expect work_on(shop, "2027-01-07") == [("D", [:test(:expired(today()))])]
 }
 
 test "a cylinder that was never cleaned isn't listed for cleaning, even with its test" {
-  shop = Shop { ..open_shop(), inspection_months: none }
+  shop = Shop { ..open_strict_shop(register), inspection_months: none }
   expect work_on(shop, "2029-03-15")[1] == ("B", [:test(:expired(day("2029-03-15")))])
 }
 
 test "a test that's dated in the future is listed, with the cleaning that it outdates" {
-  shop = open_shop()
+  shop = open_strict_shop(register)
   Files.register = register.replace("A,207,2024", "A,207,2042")
   tested = day("2042-03-15")
   expect work_on(shop, "2027-01-07")[0]
@@ -228,7 +186,7 @@ test "a test that's dated in the future is listed, with the cleaning that it out
 }
 
 test "the service list says why in words" {
-  needs = open_shop().service_list(today()).flat_map(service => service.needs)
+  needs = open_strict_shop(register).service_list(today()).flat_map(service => service.needs)
   expect needs.map(need => "{need}") == [
     "the cylinder's oxygen cleaning of 2026-09-09 is older than its test of 2026-09-10",
     "the cylinder's test expired on 2027-01-07",
