@@ -1,4 +1,4 @@
-import ./helpers { day, due_on, good_fill, plain_shop, today }
+import ./helpers { day, due_on, good_fill, open_strict_shop, plain_shop, today, upkeep_register }
 
 with fills
 
@@ -88,4 +88,12 @@ test "ditto marks don't give an expired cylinder the next one's test" {
     + "AL-1002,\",232,2025-01-01\n"
   expect plain_shop().record(good_fill()) fails BadRegister { line_number: 3, .. }
   expect Files.log == ""
+}
+
+test "listed cylinders show the dates of the rules that are on" {
+  shop = open_strict_shop(upkeep_register)
+  expect shop.cylinders()[0].last_visual == day("2026-01-31")
+  expect shop.due_for_test(today())[0].oxygen_cleaned == day("2026-12-01")
+  expect Shop { ..shop, inspection_months: none }.cylinders()[0].last_visual is none
+  expect Shop { ..shop, cleaning: none }.cylinders()[0].oxygen_cleaned is none
 }

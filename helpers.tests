@@ -49,6 +49,18 @@ pub fn strict_shop() -> Shop {
   }
 }
 
+// Each cylinder is in another state of inspection and cleaning.
+pub const upkeep_register = """
+  serial,working_pressure,last_test,last_visual,oxygen_cleaned
+  A,207,2024-03-15,2026-01-31,2026-06-01
+  B,232,2024-03-15,2026-08-31,
+  C,207,2026-09-10,2026-09-10,2026-09-09
+  D,207,2022-01-07,,2026-12-01
+  E,207,2026-09-10,2026-09-10,2026-09-10
+  F,207,2024-03-15,2027-02-01,2026-01-07
+
+  """
+
 // Each of these puts the register in the fake files, and returns a shop.
 pub fn open_shop(register: Str) -> Shop {
   Files.register = register
