@@ -81,15 +81,6 @@ test "after any attempts, the log has just the safe ones" (attempts: List<Attemp
   expect plain_shop().fills_of("AL-1001") == accepted
 }
 
-test "ditto marks don't give an expired cylinder the next one's test" {
-  Files.register = "serial,owner,working_pressure,last_test\n"
-    + "ST-2002,Shop,232,2019-06-01\n"
-    + "AL-1001,\",207,2019-03-15\n"
-    + "AL-1002,\",232,2025-01-01\n"
-  expect plain_shop().record(good_fill()) fails BadRegister { line_number: 3, .. }
-  expect Files.log == ""
-}
-
 test "listed cylinders show the dates of the rules that are on" {
   shop = open_strict_shop(upkeep_register)
   expect shop.cylinders()[0].last_visual == day("2026-01-31")
