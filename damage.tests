@@ -65,3 +65,18 @@ test "a damaged line doesn't stop a fill if an entry comes after it" {
   plain_shop().record(fill_by("Cy"))
   expect io.read_text("fills.jsonl") == before + line_by("Cy")
 }
+
+test "two logs that were joined, each with its byte order mark, are one log" {
+  io.save("fills.jsonl", "\u{feff}" + line_by("Ann") + "\u{feff}" + line_by("Bo"))
+  expect fillers() == ["Ann", "Bo"]
+  plain_shop().record(fill_by("Cy"))
+  expect fillers() == ["Ann", "Bo", "Cy"]
+}
+
+test "a byte order mark alone on a later line is damage" {
+  contents = "\u{feff}" + line_by("Ann") + "\u{feff}\n"
+  io.save("fills.jsonl", contents)
+  expect fillers() fails DamagedLog.at_line(2)
+  expect plain_shop().record(fill_by("Cy")) fails DamagedLog.at_end
+  expect io.read_text("fills.jsonl") == contents
+}

@@ -1,4 +1,7 @@
-import ./helpers { day, due_on, good_fill, open_strict_shop, plain_shop, today, upkeep_register }
+import ./helpers {
+  day, due_on, fill_of, good_fill, open_shop, open_strict_shop, plain_shop, refusal_of, today,
+  upkeep_register,
+}
 
 with fills
 
@@ -87,4 +90,14 @@ test "listed cylinders show the dates of the rules that are on" {
   expect shop.due_for_test(today())[0].oxygen_cleaned == day("2026-12-01")
   expect Shop { ..shop, inspection_months: none }.cylinders()[0].last_visual is none
   expect Shop { ..shop, cleaning: none }.cylinders()[0].oxygen_cleaned is none
+}
+
+test "serials are compared exactly, and the same fill twice is two entries" {
+  shop = open_shop("serial,working_pressure,last_test\nal-1,232,2019-01-01\nAL-1,207,2024-03-15\n")
+  for _ in 0..2 { shop.record(fill_of("AL-1")) }
+  expect refusal_of(shop, fill_of("al-1")) == :test_expired(day("2024-01-01"))
+  expect refusal_of(shop, fill_of("AL-1 ")) == :unknown_cylinder
+  expect shop.fills_of("AL-1") == [fill_of("AL-1"), fill_of("AL-1")]
+  expect shop.fills_of("al-1").is_empty()
+  expect due_on(shop, "2027-01-07") == ["al-1"]
 }

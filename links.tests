@@ -3,8 +3,9 @@
 import file_details
 import io
 import tasks
-import ./disk_helpers { disk_with_register, fillers, is_accepted, link_log_to_drive }
-import ./helpers { fill_by, plain_shop }
+import ./disk_helpers { disk_with_register, fillers, is_accepted, link_log_to_drive, register }
+import ./fills { DamagedLog, Fill }
+import ./helpers { fill_by, good_fill, plain_shop, today }
 
 with Fs, Disk, FileInfo, FileControl = disk_with_register()
 
@@ -98,4 +99,19 @@ test "whenever its drive comes and goes, a linked log is the only one, and has e
       expect fillers() == accepted
     }
   }
+}
+
+test "a link to nothing stops only a fill that would have been logged" {
+  link_log_to_drive()
+  shop = plain_shop()
+  expect shop.check(today(), "AL-1001", 32.0, 200).is_empty()
+  expect shop.record(Fill { ..good_fill(), pressure: 208 }) fails :over_pressure(207)
+  expect shop.record(good_fill()) fails io.Error { reason: :missing, .. }
+}
+
+test "the register is left alone if the log's name is a link to it" {
+  file_details.make_symlink("cylinders.csv", "fills.jsonl")
+  expect fillers() fails DamagedLog.at_line(1)
+  expect plain_shop().record(good_fill()) fails DamagedLog.at_end
+  expect io.read_text("cylinders.csv") == register
 }

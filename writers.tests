@@ -4,7 +4,7 @@ import io
 import sim
 import tasks
 import ./disk_helpers { disk_with_register, fillers, is_accepted, link_log_to_drive, start_log }
-import ./helpers { fill_by, good_fill, plain_shop }
+import ./helpers { fill_by, good_fill, line_by, plain_shop }
 
 with Fs, Disk, FileInfo, FileControl = disk_with_register()
 
@@ -38,10 +38,11 @@ test "on a working disk, no filler is turned away because of another" {
 }
 
 test "fillers who find the log damaged at the same time all leave it alone" {
-  io.save("fills.jsonl", "oops\n")
+  contents = each("oops\n", "oops\n" + line_by("Ann") + `{"date":"20`)
+  io.save("fills.jsonl", contents)
   names: List<Text> = ["Bo", "Cy", "Di"]
   expect tasks.map(names, name => is_accepted(name)) == [false, false, false]
-  expect io.read_text("fills.jsonl") == "oops\n"
+  expect io.read_text("fills.jsonl") == contents
 }
 
 test "a fill that's waiting for its turn can run out of time, or be canceled" {
