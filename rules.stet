@@ -129,21 +129,22 @@ fn Cylinder.latest_test_day(self) -> Date {
   if @is_test_day_known { @last_test } else { @last_test.year_month().last_day() }
 }
 
-// A test that's dated after `day` says nothing about that day. It may also be a mistyped year,
-// which would otherwise keep the cylinder in service for decades.
-fn Cylinder.test_refusal(self, day: Date, test_years: TestYears) -> Refusal? {
-  claim (result is none) == is_in_test(self, day, test_years)
-
-  if day < @last_test { return :tested_after_fill(@last_test) }
-  if @test_expiry(test_years) is some(expiry) and day >= expiry { return :test_expired(expiry) }
+// Returns why work that was done on `date` doesn't count on `day`. `expiry` is none if it's after
+// the year 9999.
+//
+// Work that's dated after `day` says nothing about that day. It may also be a mistyped year, which
+// would otherwise keep the cylinder in service for decades.
+fn lapse(date: Date, expiry: Date?, day: Date) -> Lapse? {
+  if day < date { return :dated_later(date) }
+  if expiry is some(first_day_out) and day >= first_day_out { return :expired(first_day_out) }
   none
 }
 
-// Returns why work that was done on `date`, and lasts for `months`, doesn't count on `day`.
-internal fn lapse(date: Date, months: Int, day: Date) -> Lapse? {
-  if day < date { return :dated_later(date) }
-  if date.plus_months(months) is some(expiry) and day >= expiry { return :expired(expiry) }
-  none
+// Returns none if the cylinder is in test.
+internal fn Cylinder.test_lapse(self, day: Date, test_years: TestYears) -> Lapse? {
+  claim (result is none) == is_in_test(self, day, test_years)
+
+  lapse(@last_test, @test_expiry(test_years), day)
 }
 
 // Returns none if the inspection is current, or the shop doesn't ask for one.
@@ -152,7 +153,7 @@ internal fn Cylinder.inspection_lapse(self, day: Date, policy: Policy) -> Lapse?
 
   months = try policy.inspection_months
   inspected = @last_visual else return :not_recorded
-  lapse(inspected, months, day)
+  lapse(inspected, inspected.plus_months(months), day)
 }
 
 // Returns none if the cleaning is current. A hydrostatic test dirties the cylinder.
@@ -160,7 +161,7 @@ internal fn Cylinder.cleaning_lapse(self, day: Date, months: Months) -> Lapse? {
   claim (result is none) == is_clean(self, day, months)
 
   cleaned = @oxygen_cleaned else return :not_recorded
-  if lapse(cleaned, months, day) is some(cause) { return cause }
+  if lapse(cleaned, cleaned.plus_months(months), day) is some(cause) { return cause }
   if cleaned < @latest_test_day() { return :older_than_test(cleaned, @last_test) }
   none
 }
@@ -221,7 +222,16 @@ pub fn refusals(fill: Fill, register: [Cylinder], policy: Policy) -> List<Refusa
   cylinder =
     register.first_where(each => each.serial == fill.serial) else return [:unknown_cylinder]
   var reasons = List<Refusal>()
-  if cylinder.test_refusal(fill.date, policy.test_years) is some(reason) { reasons.push(reason) }
+  if cylinder.test_lapse(fill.date, policy.test_years) is some(cause) {
+    reasons.push(
+      if cause is :expired(expiry) {
+        :test_expired(expiry)
+      } else {
+        :tested_after_fill(cylinder.last_test)
+      }
+    )
+  }
+
   if cylinder.inspection_lapse(fill.date, policy) is some(cause) {
     reasons.push(:inspection(cause))
   }
@@ -251,7 +261,7 @@ pub fn due_for_test(register: [Cylinder], day: Date, test_years: TestYears) -> L
   claim every i in 1..result.size { result[i - 1].last_test <= result[i].last_test }
 
   register
-    .filter(cylinder => cylinder.test_refusal(day, test_years) is not none)
+    .filter(cylinder => cylinder.test_lapse(day, test_years) is not none)
     .sorted_by(cylinder => cylinder.last_test)
 }
 

@@ -23,6 +23,11 @@ test "a test on a leap day expires on February 28, unless that year has a leap d
 
 test "a test may outlast the calendar" { expect judge(fill_on("9999-12-31"), "9998-01-01") is none }
 
+fn lapse_of_inspection(done: Str, months: Months, on: Date) -> Lapse? {
+  cylinder = Cylinder { serial: "A", working_pressure: 207, last_test: on, last_visual: day(done) }
+  cylinder.inspection_lapse(on, Policy { test_years: 5, inspection_months: months })
+}
+
 test "work lasts until the same day of a later month, or that month's last day" {
   (done, months, expiry) = each(
     ("2026-03-15", 1, "2026-04-15"),
@@ -32,13 +37,13 @@ test "work lasts until the same day of a later month, or that month's last day" 
     ("2024-02-29", 120, "2034-02-28"),
   )
 
-  expect lapse(day(done), months, eve_of(done)) == :dated_later(day(done))
-  expect lapse(day(done), months, each(day(done), eve_of(expiry))) is none
-  expect lapse(day(done), months, day(each(expiry, "9999-12-31"))) == :expired(day(expiry))
+  expect lapse_of_inspection(done, months, eve_of(done)) == :dated_later(day(done))
+  expect lapse_of_inspection(done, months, each(day(done), eve_of(expiry))) is none
+  expect lapse_of_inspection(done, months, day(each(expiry, "9999-12-31"))) == :expired(day(expiry))
 }
 
 test "an inspection may outlast the calendar" {
-  expect lapse(day("9999-01-01"), 12, day("9999-12-31")) is none
+  expect lapse_of_inspection("9999-01-01", 12, day("9999-12-31")) is none
 }
 
 test "a cleaning counts only once it can't be older than a test that's given as a month" {

@@ -31,7 +31,7 @@ fn needs_of(cylinder: Cylinder, day: Date, policy: Policy) -> List<Need> {
   claim result.map(need => job_of(need)) == jobs_for(cylinder, day, policy)
 
   var needs = List<Need>()
-  test_lapse = rules.lapse(cylinder.last_test, 12 * policy.test_years, day)
+  test_lapse = cylinder.test_lapse(day, policy.test_years)
   if test_lapse is some(cause) { needs.push(:test(cause)) }
   if cylinder.inspection_lapse(day, policy) is some(cause) { needs.push(:inspection(cause)) }
 
