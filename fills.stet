@@ -144,13 +144,12 @@ pub fn Shop.check(
     }
   }
 
-  as_planned = Fill {
+  as_planned = rules.Blend {
     date,
     serial,
     planned_oxygen,
     analyzed_oxygen: planned_oxygen,
     pressure,
-    filled_by: "anyone",
   }
 
   rules.refusals(as_planned, @cylinders(), @policy())

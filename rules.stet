@@ -68,6 +68,26 @@ pub data Fill {
 
 pub Fill is Json { is_saved = true }
 
+// What goes into which cylinder, and when. It's all of a fill but who made it, which a check
+// doesn't know.
+pub data Blend {
+  date: Date,
+  serial: Str,
+  planned_oxygen: Oxygen,
+  analyzed_oxygen: Oxygen,
+  pressure: Pressure,
+}
+
+fn Fill.blend(self) -> Blend {
+  Blend {
+    date: @date,
+    serial: @serial,
+    planned_oxygen: @planned_oxygen,
+    analyzed_oxygen: @analyzed_oxygen,
+    pressure: @pressure,
+  }
+}
+
 // Why a cylinder's test, inspection or cleaning has to be done again.
 pub type Lapse =
   | not_recorded
@@ -206,23 +226,24 @@ pub fn refusal(fill: Fill, register: [Cylinder], policy: Policy) -> Refusal? {
     }
   }
 
-  refusals(fill, register, policy).first()
+  if refusals(fill.blend(), register, policy).first() is some(reason) { return reason }
+  if fill.filled_by.is_blank() { :no_filler } else { none }
 }
 
-// Returns every reason to refuse the fill, in the order that they're given.
-pub fn refusals(fill: Fill, register: [Cylinder], policy: Policy) -> List<Refusal> {
+// Returns every reason to refuse the blend, whoever makes it, in the order that they're given.
+pub fn refusals(blend: Blend, register: [Cylinder], policy: Policy) -> List<Refusal> {
   claim if result.is_empty() {
-    any cylinder in register { allows(cylinder, fill, policy) }
+    any cylinder in register { allows_blend(cylinder, blend, policy) }
   }
 
   claim if not result.is_empty() and has_unique_serials(register) {
-    every cylinder in register { not allows(cylinder, fill, policy) }
+    every cylinder in register { not allows_blend(cylinder, blend, policy) }
   }
 
   cylinder =
-    register.first_where(each => each.serial == fill.serial) else return [:unknown_cylinder]
+    register.first_where(each => each.serial == blend.serial) else return [:unknown_cylinder]
   var reasons = List<Refusal>()
-  if cylinder.test_lapse(fill.date, policy.test_years) is some(cause) {
+  if cylinder.test_lapse(blend.date, policy.test_years) is some(cause) {
     reasons.push(
       if cause is :expired(expiry) {
         :test_expired(expiry)
@@ -232,25 +253,24 @@ pub fn refusals(fill: Fill, register: [Cylinder], policy: Policy) -> List<Refusa
     )
   }
 
-  if cylinder.inspection_lapse(fill.date, policy) is some(cause) {
+  if cylinder.inspection_lapse(blend.date, policy) is some(cause) {
     reasons.push(:inspection(cause))
   }
 
-  if (fill.analyzed_oxygen - fill.planned_oxygen).abs() > oxygen_tolerance {
-    reasons.push(:oxygen_off_plan(fill.planned_oxygen, fill.analyzed_oxygen))
+  if (blend.analyzed_oxygen - blend.planned_oxygen).abs() > oxygen_tolerance {
+    reasons.push(:oxygen_off_plan(blend.planned_oxygen, blend.analyzed_oxygen))
   }
 
   if policy.cleaning is some(rule)
-      and max(fill.planned_oxygen, fill.analyzed_oxygen) > rule.oxygen_limit
-      and cylinder.cleaning_lapse(fill.date, rule.months) is some(cause) {
+      and max(blend.planned_oxygen, blend.analyzed_oxygen) > rule.oxygen_limit
+      and cylinder.cleaning_lapse(blend.date, rule.months) is some(cause) {
     reasons.push(:cleaning(cause))
   }
 
-  if fill.pressure > cylinder.working_pressure {
+  if blend.pressure > cylinder.working_pressure {
     reasons.push(:over_pressure(cylinder.working_pressure))
   }
 
-  if fill.filled_by.is_blank() { reasons.push(:no_filler) }
   reasons
 }
 
@@ -317,13 +337,18 @@ spec fn with_month_only(dated: Cylinder) -> Cylinder {
 // The rules again, for claims. They share no arithmetic with the code that they judge.
 
 pub spec fn allows(cylinder: Cylinder, fill: Fill, policy: Policy) -> Bool {
-  cylinder.serial == fill.serial
-    and is_in_test(cylinder, fill.date, policy.test_years)
-    and passes_inspection_rule(cylinder, fill.date, policy)
-    and -10 <= fill.analyzed_oxygen.units - fill.planned_oxygen.units <= 10
-    and passes_cleaning_rule(cylinder, fill, policy)
-    and fill.pressure <= cylinder.working_pressure
-    and not fill.filled_by.is_blank()
+  Fill { date, serial, planned_oxygen, analyzed_oxygen, pressure, filled_by } = fill
+  allows_blend(cylinder, Blend { date, serial, planned_oxygen, analyzed_oxygen, pressure }, policy)
+    and not filled_by.is_blank()
+}
+
+spec fn allows_blend(cylinder: Cylinder, blend: Blend, policy: Policy) -> Bool {
+  cylinder.serial == blend.serial
+    and is_in_test(cylinder, blend.date, policy.test_years)
+    and passes_inspection_rule(cylinder, blend.date, policy)
+    and -10 <= blend.analyzed_oxygen.units - blend.planned_oxygen.units <= 10
+    and passes_cleaning_rule(cylinder, blend, policy)
+    and blend.pressure <= cylinder.working_pressure
 }
 
 // From the day of the test up to, but not including, its anniversary. A test on February 29 has
@@ -343,11 +368,11 @@ pub spec fn passes_inspection_rule(cylinder: Cylinder, day: Date, policy: Policy
   cylinder.last_visual is some(inspected) and is_current(inspected, months, day)
 }
 
-spec fn passes_cleaning_rule(cylinder: Cylinder, fill: Fill, policy: Policy) -> Bool {
+spec fn passes_cleaning_rule(cylinder: Cylinder, blend: Blend, policy: Policy) -> Bool {
   rule = policy.cleaning else return true
   limit = rule.oxygen_limit.units
-  (fill.planned_oxygen.units <= limit and fill.analyzed_oxygen.units <= limit)
-    or is_clean(cylinder, fill.date, rule.months)
+  (blend.planned_oxygen.units <= limit and blend.analyzed_oxygen.units <= limit)
+    or is_clean(cylinder, blend.date, rule.months)
 }
 
 pub spec fn is_clean(cylinder: Cylinder, day: Date, months: Int) -> Bool {

@@ -1,7 +1,7 @@
 // Which cylinders need a test, an inspection or a cleaning, and why.
 
 import time { Date }
-import ./rules { Cylinder, Fill, Lapse, Policy, Refusal }
+import ./rules { Blend, Cylinder, Lapse, Policy, Refusal }
 
 pub type Need = test(cause: Lapse) | inspection(cause: Lapse) | cleaning(cause: Lapse)
 
@@ -48,22 +48,22 @@ fn needs_of(cylinder: Cylinder, day: Date, policy: Policy) -> List<Need> {
 }
 
 // Nobody is turned away over work that the shop wasn't told to book, and the cause is the same.
-pub proof fn refused_is_listed(fill: Fill, register: [Cylinder], policy: Policy) {
-  claim every reason in rules.refusals(fill, register, policy) {
+pub proof fn refused_is_listed(blend: Blend, register: [Cylinder], policy: Policy) {
+  claim every reason in rules.refusals(blend, register, policy) {
     if need_behind(reason) is some(need) {
-      any service in list(register, fill.date, policy) {
-        service.cylinder.serial == fill.serial and service.needs.has(need)
+      any service in list(register, blend.date, policy) {
+        service.cylinder.serial == blend.serial and service.needs.has(need)
       }
     }
   }
 
-  if register.first_where(each => each.serial == fill.serial) is some(cylinder) {
-    needs = needs_of(cylinder, fill.date, policy)
-    prove every reason in rules.refusals(fill, register, policy) {
+  if register.first_where(each => each.serial == blend.serial) is some(cylinder) {
+    needs = needs_of(cylinder, blend.date, policy)
+    prove every reason in rules.refusals(blend, register, policy) {
       if need_behind(reason) is some(need) { needs.has(need) }
     }
 
-    prove needs.is_empty() or list(register, fill.date, policy).has(Service { cylinder, needs })
+    prove needs.is_empty() or list(register, blend.date, policy).has(Service { cylinder, needs })
   }
 }
 
