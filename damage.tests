@@ -42,7 +42,7 @@ test "a tar file that holds a log is left alone" {
   expect io.read_text("fills.jsonl") == contents
 }
 
-test "an empty log that an editor saved with a byte order mark takes fills, and keeps the mark" {
+test "an empty log that an editor saved with a BOM takes fills, and keeps it" {
   (before, lead_in) = each(("", ""), ("\r\n", ""), (`{"date":"20`, "\{unfinished}\n"))
   io.save("fills.jsonl", "\u{feff}" + before)
   expect fillers().is_empty()
@@ -51,7 +51,7 @@ test "an empty log that an editor saved with a byte order mark takes fills, and 
   expect io.read_text("fills.jsonl") == "\u{feff}" + before + lead_in + line_by("Ann")
 }
 
-test "a log of just UTF-16's byte order mark, or part of UTF-8's, is damaged" {
+test "a log of just UTF-16's BOM, or part of UTF-8's, is damaged" {
   contents: List<u8> = each([0xff, 0xfe], [0xef], [0xef, 0xbb])
   io.save("fills.jsonl", contents)
   expect fillers() fails DamagedLog.at_line(1)
@@ -66,14 +66,14 @@ test "a damaged line doesn't stop a fill if an entry comes after it" {
   expect io.read_text("fills.jsonl") == before + line_by("Cy")
 }
 
-test "two logs that were joined, each with its byte order mark, are one log" {
+test "two logs that were joined, each with its BOM, are one log" {
   io.save("fills.jsonl", "\u{feff}" + line_by("Ann") + "\u{feff}" + line_by("Bo"))
   expect fillers() == ["Ann", "Bo"]
   plain_shop().record(fill_by("Cy"))
   expect fillers() == ["Ann", "Bo", "Cy"]
 }
 
-test "a byte order mark alone on a later line is damage" {
+test "a BOM alone on a later line is damage" {
   contents = "\u{feff}" + line_by("Ann") + "\u{feff}\n"
   io.save("fills.jsonl", contents)
   expect fillers() fails DamagedLog.at_line(2)

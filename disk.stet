@@ -4,8 +4,9 @@ import backoff
 import file_details
 import io
 import system { Disk }
-import ./entries { DamagedLog, fills_in, last_line, log_in }
+import ./entries { DamagedLog }
 import ./fills { Files }
+import ./log_spec { after_bom, all_fills, last_line }
 import ./rules { Fill }
 
 // This is enough for several entries. A read that isn't enough is doubled.
@@ -126,7 +127,7 @@ fn add_entry(edit turn: io.Appender, fill: Fill) fails DamagedLog | io.Error {
   }
 
   // Nothing comes before the entry but what ends a line that was left open.
-  claim if succeeds { entries.is_one_entry(turn.added, entries.line_for(fill)) }
+  claim if succeeds { log_spec.is_one_entry(turn.added, entries.line_for(fill)) }
   claim if succeeds { turn.synced_size == turn.size }
   claim if fails DamagedLog(_) { turn.added.is_empty() }
 
@@ -135,19 +136,20 @@ fn add_entry(edit turn: io.Appender, fill: Fill) fails DamagedLog | io.Error {
   claim before io.File.read_exact(_, _, _) { io.Appender.add never called }
   claim every found: List<u8> {
     if succeeds and found.size == old turn.size and io.holds(turn.file.name, found) {
-      fills_in(log_in(turn.contents(found))) == fills_in(log_in(found)) + [fill]
+      all_fills(after_bom(turn.contents(found))) == all_fills(after_bom(found)) + [fill]
     }
   }
 
   lead_in = entries.lead_in(read_ends(turn.file, turn.size))
   line = entries.line_for(fill)
   prove every found: List<u8> {
-    if entries.closes(lead_in, last_line(log_in(found))) {
-      fills_in(log_in(found + lead_in.bytes + line.bytes)) == fills_in(log_in(found)) + [fill]
+    if log_spec.closes(lead_in, last_line(after_bom(found))) {
+      all_fills(after_bom(found + lead_in.bytes + line.bytes))
+        == all_fills(after_bom(found)) + [fill]
     }
   } by {
-    entries.log_grows_with_file(found, lead_in.bytes + line.bytes)
-    entries.fills_add_up(log_in(found), lead_in, line)
+    log_spec.log_grows_with_file(found, lead_in.bytes + line.bytes)
+    log_spec.fills_add_up(after_bom(found), lead_in, line)
   }
 
   turn.add(lead_in)
@@ -163,7 +165,7 @@ fn add_entry(edit turn: io.Appender, fill: Fill) fails DamagedLog | io.Error {
 fn read_ends(file: io.File, size: Size) -> List<u8> fails io.Error {
   claim every found: List<u8> {
     if succeeds and found.size == size and io.holds(file.name, found) {
-      last_line(log_in(result)) == last_line(log_in(found))
+      last_line(after_bom(result)) == last_line(after_bom(found))
     }
   }
 
@@ -171,10 +173,10 @@ fn read_ends(file: io.File, size: Size) -> List<u8> fails io.Error {
   if ending.size == size { return ending }
   start = read_start(file, size)
   prove every found: List<u8> {
-    if found.ends_with(ending) { last_line(log_in(found)) == last_line(ending) }
+    if found.ends_with(ending) { last_line(after_bom(found)) == last_line(ending) }
   } by {
     // The ending has a newline, so the last line starts inside it.
-    entries.last_line_is_in_ending(found[..max(found.size - ending.size, 0)], ending)
+    log_spec.last_line_is_in_ending(found[..max(found.size - ending.size, 0)], ending)
   }
 
   start + ending

@@ -1,11 +1,10 @@
 // The fill log's format, which is one JSON object for each fill, on a line of its own.
 //
-// A crash can leave part of a line at the end. No byte is ever removed, so the next writer puts a
-// mark after it, which tells readers that it was never an entry.
-
-part proofs/entries
+// A crash can leave part of a line at the end. No byte is ever removed, so the next writer puts the
+// mark `{unfinished}` after it, which tells readers that it was never an entry.
 
 import json
+import ./log_spec
 import ./rules { Fill }
 import ./tears { unfinished_mark }
 
@@ -21,11 +20,11 @@ pub DamagedLog is Shown {
   }
 }
 
-// An editor may start the file with a byte order mark, which is no part of its first line.
+// An editor may start the file with a BOM (U+FEFF), which is no part of its first line.
 const bom = "\u{feff}"
 
-fn without_bom(file: [u8]) -> [u8] {
-  claim result == log_in(file)
+fn strip_bom(file: [u8]) -> [u8] {
+  claim result == log_spec.after_bom(file)
 
   var log = file
   while log.starts_with(bom) {
@@ -44,18 +43,18 @@ type Line = entry(Fill) | blank | torn_entry | marked_entry | torn_mark | mark |
 // `line` has no newline, and `is_ended` says whether one follows it. A whole entry counts even
 // without that, since an editor may have dropped it.
 fn classify(line: [u8], is_ended: Bool) -> Line {
-  claim if result is :entry(fill) { fill_in(line) == fill } else { fill_in(line) is none }
-  claim (result is :torn_entry | :torn_mark | :damaged) == is_bad(line)
-  claim if result is :torn_entry | :torn_mark { tears.hides_little(line.trim()) }
-  claim if result is :blank | :torn_mark | :mark { is_only_marks(line) }
-  claim if result is :mark { is_marked(line) }
+  claim if result is :entry(fill) { decode_entry(line) == fill } else { decode_entry(line) is none }
+  claim (result is :torn_entry | :torn_mark | :damaged) == log_spec.is_bad(line)
+  claim if result is :torn_entry | :torn_mark { log_spec.hides_little(line.trim()) }
+  claim if result is :blank | :torn_mark | :mark { log_spec.is_only_marks(line) }
+  claim if result is :mark { log_spec.is_marked(line) }
 
-  if fill_in(line) is some(fill) { return :entry(fill) }
+  if decode_entry(line) is some(fill) { return :entry(fill) }
 
   content = line.trim()
   if content.is_empty() { return :blank }
 
-  has_no_entry = tears.is_only_marks(content)
+  has_no_entry = tears.has_no_entry(content)
   if content.ends_with(unfinished_mark) {
     return if has_no_entry { :mark } else { :marked_entry }
   }
@@ -68,7 +67,7 @@ fn classify(line: [u8], is_ended: Bool) -> Line {
 // limit is well under an entry's size, so that the zeros can't be the next entry.
 const max_lost_newlines = 32
 
-fn fill_in(line: [u8]) -> Fill? {
+pub fn decode_entry(line: [u8]) -> Fill? {
   claim if line.is_empty() or line.ends_with(`{unfinished}`) { result is none }
   claim every fill: Fill {
     if json.spells(line, fill) and line.ends_with(`"}`) { result == fill }
@@ -86,12 +85,15 @@ fn fill_in(line: [u8]) -> Fill? {
 pub fn line_for(fill: Fill) -> Text {
   claim result.bytes == json.encode(fill).bytes + ['\n']
   claim result.bytes.find('\n') == result.size - 1
-  claim fills_in(result) == [fill]
+  claim log_spec.all_fills(result) == [fill]
   claim result.bytes[0] == '{'
 
   // The log can't be rewritten, so a line that wouldn't read back must never get into it.
   entry = json.encode(fill)
-  if fill_in(entry) != fill or entry[0] != '{' { panic("an entry is an object that reads back") }
+  if decode_entry(entry) != fill or entry[0] != '{' {
+    panic("an entry is an object that reads back")
+  }
+
   entry + "\n"
 }
 
@@ -100,9 +102,11 @@ pub fn line_for(fill: Fill) -> Text {
 //
 // It fails if that doesn't look like a fill log, so that a wrong path can't spoil another file.
 pub fn lead_in(file: [u8]) -> Text fails DamagedLog {
-  claim if succeeds { closes(result, last_line(log_in(file))) }
+  claim if succeeds {
+    log_spec.closes(result, log_spec.last_line(log_spec.after_bom(file)))
+  }
 
-  log = without_bom(file)
+  log = strip_bom(file)
   if not ends_torn(log) {
     return if log.is_empty() or log.ends_with("\n") { "" } else { "\n" }
   }
@@ -116,12 +120,14 @@ pub fn lead_in(file: [u8]) -> Text fails DamagedLog {
 // Many kinds of file end in a few zeros, so a line that looks torn isn't enough. It has to follow
 // an entry, a mark or the start of the file.
 fn ends_torn(log: [u8]) -> Bool fails DamagedLog {
-  claim if succeeds and result { fill_of(last_line(log)) is none }
+  claim if succeeds and result { log_spec.line_as_fill(log_spec.last_line(log)) is none }
 
   var is_torn = false, has_torn_entry = false
   lines = log.split('\n').list()
   for index, line in reverse lines {
-    invariant if is_torn or index < lines.size { fill_of(last_line(log)) is none }
+    invariant if is_torn or index < lines.size {
+      log_spec.line_as_fill(log_spec.last_line(log)) is none
+    }
 
     match classify(line, is_ended: index < lines.size - 1) {
       :entry(_) | :marked_entry | :mark => break
@@ -153,32 +159,37 @@ pub fn is_enough(ending: [u8]) -> Bool {
 }
 
 // Returns one cylinder's fills, in the order that they were logged.
-pub fn fills_of(serial: Str, file: [u8]) -> List<Fill> fails DamagedLog {
+pub fn list_fills(serial: Str, file: [u8]) -> List<Fill> fails DamagedLog {
   claim if succeeds {
-    result == fills_in(log_in(file)).filter(fill => fill.serial == serial)
+    result == log_spec.all_fills(log_spec.after_bom(file)).filter(fill => fill.serial == serial)
   }
 
-  claim if succeeds { skips_only_tears(log_in(file).parts('\n')) }
-  claim if fails damage { points_at_bad_line(damage, log_in(file)) }
+  claim if succeeds {
+    log_spec.skips_only_tears(log_spec.after_bom(file).parts('\n'))
+  }
 
-  log = without_bom(file)
+  claim if fails damage {
+    log_spec.points_at_bad_line(damage, log_spec.after_bom(file))
+  }
+
+  log = strip_bom(file)
   var fills = List<Fill>(), line_number = 0, unread = log.size
   var unmarked_tear: Int? = none
   spec lines = log.parts('\n')
   for line in log.split('\n') {
     invariant 0 <= line_number <= lines.size and _rest.remaining() == lines[line_number..]
     invariant fills == lines[..line_number]
-      .filter_map(each => fill_of(each))
+      .filter_map(each => log_spec.line_as_fill(each))
       .filter(fill => fill.serial == serial)
     invariant every i in 0..line_number {
-      if is_bad(lines[i]) { tears.hides_little(lines[i].trim()) }
+      if log_spec.is_bad(lines[i]) { log_spec.hides_little(lines[i].trim()) }
     }
 
     invariant every j in 0..line_number {
-      if follows_bad_line(lines, j) { is_only_marks(lines[j]) }
+      if log_spec.follows_bad_line(lines, j) { log_spec.is_only_marks(lines[j]) }
     }
 
-    invariant if follows_bad_line(lines, line_number) { unmarked_tear is not none }
+    invariant if log_spec.follows_bad_line(lines, line_number) { unmarked_tear is not none }
 
     line_number += 1
     unread -= line.size + 1
@@ -200,65 +211,4 @@ pub fn fills_of(serial: Str, file: [u8]) -> List<Fill> fails DamagedLog {
   }
 
   fills
-}
-
-// The format again, for claims.
-
-// What a file holds after any byte order marks at its start.
-pub spec fn log_in(file: [u8]) -> [u8] {
-  if file.starts_with([0xef, 0xbb, 0xbf]) { log_in(file[3..]) } else { file }
-}
-
-pub spec fn is_one_entry(added: [u8], line: [u8]) -> Bool {
-  added == line or added == "\n".bytes + line or added == "\{unfinished}\n".bytes + line
-}
-
-// A proof's lists have no size limit, and code's do.
-spec fn fill_of(line: [u8]) -> Fill? {
-  if line.size <= Size.max_items() { fill_in(line) } else { none }
-}
-
-// Every fill that has a line in the log, in order.
-pub spec fn fills_in(log: [u8]) -> [Fill] { log.parts('\n').filter_map(line => fill_of(line)) }
-
-// A line that isn't a fill, isn't blank and hasn't been marked.
-spec fn is_bad(line: [u8]) -> Bool {
-  fill_of(line) is none and not line.trim().is_empty() and not is_marked(line)
-}
-
-spec fn is_marked(line: [u8]) -> Bool { line.trim().ends_with(`{unfinished}`) }
-
-spec fn is_only_marks(line: [u8]) -> Bool {
-  fill_of(line) is none and tears.has_only_mark_bytes(line.trim())
-}
-
-// Whether a bad line comes before this position, with no mark since.
-spec fn follows_bad_line(lines: [List<u8>], at: Int) -> Bool {
-  if not (0 < at <= lines.size) { return false }
-  is_bad(lines[at - 1]) or (not is_marked(lines[at - 1]) and follows_bad_line(lines, at - 1))
-}
-
-// A bad line can't hide much, and nothing of another entry follows it before the next mark.
-pub spec fn skips_only_tears(lines: [List<u8>]) -> Bool {
-  (every line in lines {
-    if is_bad(line) { tears.hides_little(line.trim()) }
-  })
-    and every at, line in lines {
-      if follows_bad_line(lines, at) { is_only_marks(line) }
-    }
-}
-
-pub spec fn points_at_bad_line(damage: DamagedLog, log: [u8]) -> Bool {
-  lines = log.parts('\n')
-  damage is :at_line(number) and 1 <= number <= lines.size and is_bad(lines[number - 1])
-}
-
-// What follows the last newline.
-pub spec fn last_line(log: [u8]) -> [u8] { log.parts('\n')[log.parts('\n').size - 1] }
-
-// Whether adding this to a last line ends it, and doesn't mark a fill.
-pub spec fn closes(lead_in: [u8], line: [u8]) -> Bool {
-  (lead_in.is_empty() and line.is_empty())
-    or lead_in == "\n".bytes
-    or (lead_in == "\{unfinished}\n".bytes and fill_of(line) is none)
 }

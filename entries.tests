@@ -2,7 +2,7 @@ import ./helpers { fill_by, good_fill, zeros }
 
 fn added(log: [u8], fill: Fill) -> List<u8> { concat([log, lead_in(log), line_for(fill)]) }
 
-fn fillers_in(log: [u8]) -> List<Text> { fills_of("AL-1001", log).map(fill => fill.filled_by) }
+fn fillers_in(log: [u8]) -> List<Text> { list_fills("AL-1001", log).map(fill => fill.filled_by) }
 
 test "an entry is one line of JSON" {
   expect line_for(good_fill())
@@ -15,7 +15,7 @@ test "any fills read back in order, each under its own serial" (fills: List<Fill
   var log = List<u8>()
   for fill in fills { log = added(log, fill) }
   for fill in fills {
-    expect fills_of(fill.serial, log) == fills.filter(each => each.serial == fill.serial)
+    expect list_fills(fill.serial, log) == fills.filter(each => each.serial == fill.serial)
   }
 
   expect log.count(byte => byte == '\n') == fills.size

@@ -140,9 +140,7 @@ fn use_log(contents: Str) -> (List<Text>, Text) {
   (answers, io.read_text("fills.jsonl"))
 }
 
-test "any log behaves the same with a byte order mark before it, and keeps that" (
-  pieces: List<Piece>,
-) {
+test "any log behaves the same with a BOM before it, and keeps that" (pieces: List<Piece>) {
   log = pieces.map(piece => piece.contents()).join("")
   (answers, after) = use_log(log)
   expect use_log("\u{feff}" + log) == (answers, "\u{feff}" + after)

@@ -7,6 +7,7 @@ import system
 import time { Date }
 import ./disk
 import ./entries
+import ./log_spec
 import ./register as register_file
 import ./rules
 import ./service
@@ -164,8 +165,9 @@ pub fn Shop.fills_of(self, serial: Str) -> List<Fill> fails DamagedLog | io.Erro
   claim if succeeds {
     any Files.read_log returned answer {
       answer is :ok(file)
-        and result == entries.fills_in(entries.log_in(file)).filter(fill => fill.serial == serial)
-        and entries.skips_only_tears(entries.log_in(file).parts('\n'))
+        and result
+          == log_spec.all_fills(log_spec.after_bom(file)).filter(fill => fill.serial == serial)
+        and log_spec.skips_only_tears(log_spec.after_bom(file).parts('\n'))
     }
   }
 
@@ -173,12 +175,12 @@ pub fn Shop.fills_of(self, serial: Str) -> List<Fill> fails DamagedLog | io.Erro
   claim if fails io.Error(_) { (Files.read_log never returned :ok(_)) }
   claim if fails DamagedLog(damage) {
     any Files.read_log returned answer {
-      answer is :ok(file) and entries.points_at_bad_line(damage, entries.log_in(file))
+      answer is :ok(file) and log_spec.points_at_bad_line(damage, log_spec.after_bom(file))
     }
   }
 
   match Files.read_log(@log) {
-    :ok(contents) => entries.fills_of(serial, contents)
+    :ok(contents) => entries.list_fills(serial, contents)
     :failed(error) => fail error
     :timed_out => fail file_error(@log, :busy)
     :canceled => fail file_error(@log, :canceled)

@@ -72,7 +72,7 @@ test "spaces and empty rows change no cylinder, and no line number" (
   expect problem_with(no_serial) == "{no_serial.count("\n")}: the column serial is missing"
 }
 
-test "a byte order mark, empty rows and quoted names change no line number" {
+test "a BOM, empty rows and quoted names change no line number" {
   start = "\u{feff}\n , \n\"Serial\", \"Working_Pressure\",\"Last_Test\"\n\n"
   expect problem_with(start + `"A","0","2024-03"`) == "5: working_pressure: must be at least 1"
   expect parse(start + `"A","207","2024-03"`) == parse("{header}A,207,2024-03")

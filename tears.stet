@@ -4,6 +4,8 @@
 // A kill leaves the start of what was being written. A power cut can also leave zeros in place of
 // any of its sectors. What was being written is one entry, and then a mark for each later writer.
 
+import ./log_spec
+
 // It has no quotes, so it can't complete the JSON that it follows.
 pub const unfinished_mark = `{unfinished}`
 
@@ -22,7 +24,7 @@ const block_size = 4096
 
 // `content` is a line without the spaces around it, and `is_ended` says whether it had a newline.
 pub fn is_torn(content: [u8], is_ended: Bool) -> Bool {
-  claim if result { hides_little(content) }
+  claim if result { log_spec.hides_little(content) }
 
   zero_count = content.count(byte => byte == 0)
 
@@ -40,15 +42,15 @@ pub fn is_torn(content: [u8], is_ended: Bool) -> Bool {
 }
 
 // Whether the line has nothing of an entry in it.
-pub fn is_only_marks(content: [u8]) -> Bool {
-  claim if result { has_only_mark_bytes(content) }
+pub fn has_no_entry(content: [u8]) -> Bool {
+  claim if result { log_spec.has_only_mark_bytes(content) }
 
   without_marks(content).is_empty()
 }
 
 // Removes the zeros, marks and pieces of marks from the end of a line.
 fn without_marks(content: [u8]) -> [u8] {
-  claim result.size <= content.size and has_only_mark_bytes(content[result.size..])
+  claim result.size <= content.size and log_spec.has_only_mark_bytes(content[result.size..])
 
   var rest = content
   while ends_in_mark(rest) {
@@ -61,7 +63,9 @@ fn without_marks(content: [u8]) -> [u8] {
 }
 
 fn ends_in_mark(bytes: [u8]) -> Bool {
-  claim if result { bytes.size > 0 and is_mark_byte(bytes[bytes.size - 1]) }
+  claim if result {
+    bytes.size > 0 and log_spec.is_mark_byte(bytes[bytes.size - 1])
+  }
 
   match bytes.last_items(2) {
     [0 | '{'] | [_, 0 | '{'] => true
@@ -114,18 +118,3 @@ fn has_only_name_after_lost_sector(entry: [u8]) -> Bool {
 }
 
 fn is_rest_of_name(bytes: [u8]) -> Bool { `"}`.bytes.starts_with(bytes[string_size(bytes)..]) }
-
-// The limits again, for claims.
-
-// No entry starts partway through the line, and it has neither binary data nor a block of zeros.
-pub spec fn hides_little(content: [u8]) -> Bool {
-  (content.size == 0 or not content[1..].contains(`{"date":"`))
-    and (every byte in content { byte == 0 or byte >= ' ' })
-    and content.count_of(0) < 4096
-}
-
-pub spec fn has_only_mark_bytes(content: [u8]) -> Bool {
-  every byte in content { is_mark_byte(byte) }
-}
-
-spec fn is_mark_byte(byte: u8) -> Bool { byte == 0 or `{unfinished}`.bytes.has(byte) }

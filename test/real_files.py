@@ -61,7 +61,7 @@ with tempfile.TemporaryDirectory() as folder:
     assert run_demo().stdout.count("AL-1001 got") == 3
     assert log.read_text() == before + "{unfinished}\n" + ENTRY
 
-    # So is a log that an editor left with just a byte order mark, once it has a fill.
+    # So is a log that an editor left with just a BOM, once it has a fill.
     log.write_bytes(b"\xef\xbb\xbf")
     assert run_demo().stdout.count("AL-1001 got") == 1
     assert log.read_bytes() == b"\xef\xbb\xbf" + ENTRY.encode()

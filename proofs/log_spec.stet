@@ -1,33 +1,33 @@
 // Lemmas about how a log splits into lines.
 
-part of entries
+part of log_spec
 
 pub proof fn last_line_is_in_ending(before: [u8], ending: [u8]) {
   require ending.has('\n')
-  claim last_line(log_in(before + ending)) == last_line(ending)
+  claim last_line(after_bom(before + ending)) == last_line(ending)
 
   at = ending.find_or_end('\n')
   log_grows_with_file(before + ending[..at], ending[at..])
 
   // Splitting at that newline leaves all of `before` in earlier lines.
-  parts_join(log_in(before + ending[..at]), '\n', ending[at + 1..])
+  parts_join(after_bom(before + ending[..at]), '\n', ending[at + 1..])
 }
 
-// An ASCII byte can neither start a byte order mark nor complete one.
+// An ASCII byte can neither start a BOM nor complete one.
 pub proof fn log_grows_with_file(file: [u8], added: [u8]) {
   require added.size > 0 and added[0] < 0x80
-  claim log_in(file + added) == log_in(file) + added
+  claim after_bom(file + added) == after_bom(file) + added
 
   if file.starts_with([0xef, 0xbb, 0xbf]) { log_grows_with_file(file[3..], added) }
 }
 
 proof fn fills_join(before: [u8], after: [u8]) {
-  claim fills_in(before + ['\n'] + after) == fills_in(before) + fills_in(after)
+  claim all_fills(before + ['\n'] + after) == all_fills(before) + all_fills(after)
 }
 
 proof fn mark_changes_no_fill(log: [u8]) {
-  require fill_of(last_line(log)) is none
-  claim fills_in(log + `{unfinished}`.bytes) == fills_in(log)
+  require line_as_fill(last_line(log)) is none
+  claim all_fills(log + `{unfinished}`.bytes) == all_fills(log)
 
   mark = `{unfinished}`.bytes
   if log.find_last('\n') is some(at) {
@@ -47,7 +47,7 @@ proof fn mark_changes_no_fill(log: [u8]) {
 // Once its last line is closed, a log keeps its fills whatever is added.
 pub proof fn fills_add_up(log: [u8], lead_in: [u8], added: [u8]) {
   require closes(lead_in, last_line(log))
-  claim fills_in(log + lead_in + added) == fills_in(log) + fills_in(added)
+  claim all_fills(log + lead_in + added) == all_fills(log) + all_fills(added)
 
   if lead_in.size > 1 {
     mark_changes_no_fill(log)
