@@ -91,11 +91,20 @@ fn wait_for_turn(log: Path) -> io.Appender fails io.Error {
 
 fn pause(log: Path, tries: Int) fails io.Error {
   delay = backoff.delay_after(tries, first: 1ms, longest: 64ms)
-  match Timer.sleep(backoff.with_jitter(delay, Random.below(1000))) {
+  answer = Timer.sleep(backoff.with_jitter(delay, Random.below(1000)))
+  match answer {
     :woke => {}
-    :timed_out => fail io.error(log, :busy)
-    :canceled => fail io.error(log, :canceled)
-    :malformed => fail io.error(log, :other)
+    :timed_out | :canceled | :malformed => fail wait_error(log, answer.name)
+  }
+}
+
+// The error for a wait that ended as :timed_out, :canceled or :malformed. It takes the name of that
+// case, since each operation's answers have a type of their own.
+pub fn wait_error(path: Path, case_name: Str) -> io.Error {
+  match case_name {
+    "timed_out" => io.error(path, :busy)
+    "canceled" => io.error(path, :canceled)
+    else => io.error(path, :other)
   }
 }
 
@@ -104,12 +113,20 @@ fn pause(log: Path, tries: Int) fails io.Error {
 fn is_out_of_reach(log: Path) -> Bool fails io.Error {
   if log.name() is none or is_link(log) { return true }
 
-  last_slash = log.encoded().find_last('/')
-  if last_slash == 0 { return false }  // The root is always there.
+  (folder, name) = log.encoded().cut_last('/')
+  if name is none { return is_folder_missing(log, folder_end: working_folder) }
+  if folder.is_empty() { return false }  // The log is in the root, which is always there.
+  is_folder_missing(log, folder_end: folder.size)
+}
 
-  // Unlike a `stat` of the folder, this is allowed to a program whose limits list only the log. At
-  // 0 it opens the working folder, which works even once that's been removed and has no links.
-  match Disk.open_above(:path(log), last_slash else 0) {
+// `open_above` opens the working folder if it's given this offset in a relative path.
+const working_folder = 0
+
+// `folder_end` is where the folder's name ends in the log's path.
+fn is_folder_missing(log: Path, folder_end: Int) -> Bool fails io.Error {
+  // Unlike a `stat` of the folder, this is allowed to a program whose limits list only the log. A
+  // working folder that's been removed still opens, but has no links.
+  match Disk.open_above(:path(log), folder_end) {
     :ok(folder) => file_details.metadata_of(io.File.of(folder, log.display())).links == 0
     :failed(:denied) => false
     :failed(:missing) => true

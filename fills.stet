@@ -3,7 +3,6 @@
 pub module
 
 import io
-import system
 import time { Date }
 import ./disk
 import ./entries
@@ -107,13 +106,12 @@ pub fn Shop.record(self, fill: Fill) fails Refusal | BadRegister | DamagedLog | 
 
   if rules.refusal(fill, @cylinders(), @policy()) is some(reason) { fail reason }
 
-  match Files.append(@log, fill) {
+  answer = Files.append(@log, fill)
+  match answer {
     :done => {}
     :damaged(damage) => fail damage
     :failed(error) => fail error
-    :timed_out => fail file_error(@log, :busy)
-    :canceled => fail file_error(@log, :canceled)
-    :malformed => fail file_error(@log, :other)
+    :timed_out | :canceled | :malformed => fail disk.wait_error(@log, answer.name)
   }
 }
 
@@ -179,12 +177,11 @@ pub fn Shop.fills_of(self, serial: Str) -> List<Fill> fails DamagedLog | io.Erro
     }
   }
 
-  match Files.read_log(@log) {
+  answer = Files.read_log(@log)
+  match answer {
     :ok(contents) => entries.list_fills(serial, contents)
     :failed(error) => fail error
-    :timed_out => fail file_error(@log, :busy)
-    :canceled => fail file_error(@log, :canceled)
-    :malformed => fail file_error(@log, :other)
+    :timed_out | :canceled | :malformed => fail disk.wait_error(@log, answer.name)
   }
 }
 
@@ -241,21 +238,16 @@ pub fn Shop.cylinders(self) -> List<Cylinder> fails BadRegister | io.Error
   claim if fails io.Error(_) { (Files.read_register never returned :ok(_)) }
   claim if fails BadRegister(_) { register_file.parse failed _ }
 
-  match Files.read_register(@register) {
+  answer = Files.read_register(@register)
+  match answer {
     :ok(text) => register_file.parse(
       text,
       with_inspections: @inspection_months is not none,
       with_cleanings: @cleaning is not none,
     )
     :failed(error) => fail error
-    :timed_out => fail file_error(@register, :busy)
-    :canceled => fail file_error(@register, :canceled)
-    :malformed => fail file_error(@register, :other)
+    :timed_out | :canceled | :malformed => fail disk.wait_error(@register, answer.name)
   }
-}
-
-fn file_error(path: Path, reason: system.FsError) -> io.Error {
-  io.Error { path: path.display(), reason }
 }
 
 // Reads a percentage as it's typed, such as "32" or "32.4". It never rounds.

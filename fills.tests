@@ -54,6 +54,16 @@ test "a register that gives no answer is never taken for a go-ahead, or for no w
   expect plain_shop().service_list(today()) fails io.Error { path: "cylinders.csv", .. }
 }
 
+test "a wait that ends with no answer is a file error that says how it ended" {
+  shop = plain_shop()
+  Files.append.answer_next(:timed_out)
+  expect shop.record(good_fill()) fails io.Error { path: "fills.jsonl", reason: :busy, .. }
+  Files.read_log.answer_next(:canceled)
+  expect shop.fills_of("A") fails io.Error { path: "fills.jsonl", reason: :canceled, .. }
+  Files.read_register.answer_next(:malformed)
+  expect shop.cylinders() fails io.Error { path: "cylinders.csv", reason: :other, .. }
+}
+
 // Each attempt lands close to the limits of AL-1001, on one side or the other.
 type Offset = Int where -12 <= it <= 12
 data Attempt { days_past_expiry: Offset, tenths_off: Offset, over_pressure: Offset }
