@@ -19,7 +19,7 @@
 - One test interval covers the whole register, and so does one for inspections and one for cleanings.
 - A hydrostatic test isn't an inspection, and doesn't cancel one.
 - The working pressure has no allowance for a hot fill or a "+" rating.
-- A fill's date isn't compared with earlier entries, so a backdated fill can pass in a cylinder that has since expired. The register has only the last test, inspection and cleaning, so a fill from before one that it needs can't be entered late.
+- The register has only the last test, inspection and cleaning, so a fill from before one that it needs can't be entered late.
 - A fill that waits for another writer is judged by the register as it was before the wait.
 - Two identical fills are two entries.
 - A cylinder's fills are still listed after it has left the register.
@@ -34,10 +34,7 @@
 ### The log
 Here, the mark is `{unfinished}`, and a torn line is one that a crash cut short.
 - A damaged line anywhere in the log fails every listing. It stops new fills only if no entry or mark comes after it, or if it's the first line and the log ends torn.
-- A line is taken for torn only if it looks like what a crash leaves: the start of one entry, perhaps with its first bytes or whole sectors turned to NUL bytes, and then pieces of marks. Only a mark may follow it, so a second torn entry is damage.
-- Nothing but the filler's name may follow a whole sector of NUL bytes in a torn line. So a power cut may need a mark by hand if the serial has about 400 bytes or more.
-- Fewer than 4,096 NUL bytes at the end of the log are skipped as one torn entry, which could hide about 30 fills that a disk wiped. More are reported as damage, so a power cut during an entry of over 4 KB may need a mark by hand.
+- A line is taken for torn only if it looks like what a crash leaves: the start of one entry, perhaps with its first bytes or whole sectors turned to NUL bytes, and then pieces of marks. Nothing but the filler's name may follow a whole sector of NUL bytes. Only a mark may follow the line, so a second torn entry is damage.
 - A whole entry counts even if its newline is missing, or a power cut has left a NUL byte in its place.
 - Several byte order marks at the log's start are skipped as one is. On any later line, one is skipped only before a whole entry.
-- The log is never copied, even after a disk error. If a writer is killed before it syncs, and the next writer's sync fails, the disk may never save that block, though later syncs succeed. A power cut can then silently lose up to 4 KB of fills that were accepted afterward.
-- A listing doesn't wait for writers or sync, so a stuck writer can't hold it up. But it may show a fill that a disk error then takes back, or one from a killed writer that a power cut then loses.
+- The log is never copied, even after a disk error.
