@@ -1,7 +1,7 @@
 # Notes
 
 ## Rules that must always hold
-1. No cylinder is filled on or after the day that its test expires.
+1. No cylinder is filled on or after the day that its test expires, counted from the day that's written in the register.
 2. No fill is accepted whose analyzed oxygen is more than one percentage point from the plan.
 3. No cylinder is filled past its working pressure, or without being in the register.
 4. Where the shop has these rules on, no fill is accepted without a current inspection, and none whose planned or analyzed oxygen is above the limit without a current cleaning.
@@ -12,6 +12,7 @@
 9. A test that's given as a month never expires later than it would if its true day were written.
 10. Every row of the register that isn't empty is one line and one cylinder, with that line's own serial, pressure and test, or else the register is refused.
 11. Recording never starts a new log through a link to nothing. This has one limit: a linked file that vanishes in the instant between the look at the link and the open may be created afresh.
+12. A full date is read in the same forms, and as the same day, in all three columns of dates.
 
 ## Other rules
 

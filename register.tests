@@ -1,3 +1,4 @@
+import sim
 import time
 import ./helpers { day }
 
@@ -219,6 +220,85 @@ test "a test's full date is read in just the forms that an inspection's is" {
   }
 
   expect parse("{header}A,207,{cell}")[0].last_test == inspected[0].last_visual
+}
+
+type FractionPlaces = Int where 0 <= it <= 12
+
+// What may follow a full date.
+type Ending = utc | offset(minutes: time.Offset) | midnight(has_t: Bool, places: FractionPlaces)
+
+fn Ending.typed(self) -> Text {
+  match self {
+    :utc => "Z"
+    :offset(minutes) => {
+      sign = if minutes < 0 { "-" } else { "+" }
+      "{sign}{(minutes.abs() / 60).zero_pad(2)}:{(minutes.abs() % 60).zero_pad(2)}"
+    }
+    :midnight(has_t, places) => {
+      separator = if has_t { "T" } else { " " }
+      point = if places > 0 { "." } else { "" }
+      "{separator}00:00:00{point}{"0".repeat(places)}"
+    }
+  }
+}
+
+type DateColumn = last_test | last_visual | oxygen_cleaned
+
+// Returns none if the cell is refused in that column, or isn't read as a known day.
+fn day_read_in(column: DateColumn, cell: Str) -> time.Date? {
+  var dates: List<Text> = ["2024-03", "", ""]
+  dates[Int(column)] = `"` + cell.replace(`"`, `""`) + `"`
+  text = "serial,working_pressure,last_test,last_visual,oxygen_cleaned\nA,207,{dates.join(",")}"
+  cylinders = parse(text, with_inspections: true, with_cleanings: true) catch _ { return none }
+  cylinder = cylinders[0]
+  match column {
+    :last_test => if cylinder.is_test_day_known { cylinder.last_test } else { none }
+    :last_visual => cylinder.last_visual
+    :oxygen_cleaned => cylinder.oxygen_cleaned
+  }
+}
+
+test "a full date with any one ending is the day that's written, in every column" (
+  date: time.Date,
+  ending: Ending,
+) {
+  for column in DateColumn.all { expect day_read_in(column, "{date}{ending.typed()}") == date }
+}
+
+test "a month takes no ending, and a full date no second one" (
+  date: time.Date,
+  first: Ending,
+  second: Ending,
+) {
+  for cell in ["{date.year_month()}{first.typed()}", "{date}{first.typed()}{second.typed()}"] {
+    expect problem_with("{header}A,207,{cell}") == "2: {bad_test}"
+    for column in DateColumn.all { expect day_read_in(column, cell) is none }
+  }
+}
+
+// At each position, the typo is put in, or takes the place of one character or of all the rest.
+fn mistypings(written: Str, typo: Str) -> List<Text> {
+  var cells = List<Text>()
+  for at in 0..=written.size {
+    for resume_at in [at, min(at + 1, written.size), written.size] {
+      cells.push("{written[..at]}{typo}{written[resume_at..]}")
+    }
+  }
+
+  cells
+}
+
+test "the three columns agree on a date, however it's mistyped" (
+  date: time.Date,
+  ending: Ending?,
+  stray: Text,
+) {
+  typo = sim.one_of([stray, "", " ", "\t", "Z", "z", "T", "t", "+", "-", "/", ":", ".", "0", "6"])
+  for cell in mistypings("{date}{ending?.typed() else ""}", typo) {
+    tested = day_read_in(:last_test, cell)
+    expect tested == day_read_in(:last_visual, cell)
+    expect tested == day_read_in(:oxygen_cleaned, cell)
+  }
 }
 
 test "a bad row is reported with its line" {
