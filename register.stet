@@ -1,6 +1,7 @@
 // Reads the cylinder register, a CSV file that the shop keeps by hand.
 
 import csv
+import format
 import time { Date, YearMonth }
 import ./rules { Cylinder, Pressure, Serial, has_unique_serials }
 
@@ -23,27 +24,23 @@ CleaningColumn is csv.Csv
 
 type LastTest = day(Date) | month(YearMonth)
 
-LastTest is Shown, FromText {
-  misfit = "must be a date, such as 2026-01-02, or a month, such as 2026-01"
-
-  fn text(self) -> Text {
+LastTest is csv.Csv {
+  fn put_to(self, edit out: csv.Out, _: format.Levels) {
     match self {
-      :day(date) => "{date}"
-      :month(stamp) => "{stamp}"
+      :day(date) => out.put_text("{date}")
+      :month(stamp) => out.put_text("{stamp}")
     }
   }
 
-  fn read(cell: Str) -> LastTest? {
-    if YearMonth.read(cell) is some(stamp) { return :month(stamp) }
-    :day(try Date.read(without_midnight(cell)))
-  }
-}
+  fn get_from<I: format.Reader of csv.In>(edit cell: I, depth: format.Levels) -> LastTest? {
+    if YearMonth.read(try cell.text_to_read()) is some(stamp) { return :month(stamp) }
 
-// A spreadsheet may put midnight after a date, which csv allows in the other columns of dates too.
-fn without_midnight(cell: Str) -> Str {
-  (time, fraction) = cell.cut('.')
-  if fraction is some(digits) and not digits.trim_chars("0").is_empty() { return cell }
-  time.strip_suffix(" 00:00:00") else time.strip_suffix("T00:00:00") else cell
+    // csv reads the same cell again, as it does the other columns' dates. Unlike `Date.read`, it
+    // allows a time zone or midnight after one.
+    date: Date? = csv.Csv.get_from(edit cell, depth)
+    misfit = "must be a date, such as 2026-01-02, or a month, such as 2026-01"
+    :day(try cell.read_or_unfit(date, misfit))
+  }
 }
 
 // Returns the cylinders in the register's order. One bad row fails it all, since a row that was
